@@ -1,0 +1,19 @@
+# Notes
+
+## Open questions
+- SPEC.md asks that draws follow the cumulative probabilities, and also that they stay inside the
+  support when they would underflow. For a very small gamma or beta shape no F64 can do both, since
+  much of the probability is closer to an end than any F64 is. The support wins: such a draw is the
+  nearest F64 inside it, and the density and cumulative probability stay those of the exact
+  distribution.
+
+## Rules that must always hold
+1. A parameter that is NaN, infinite or out of range is refused when I build the distribution, and
+   every other one is accepted.
+2. Whatever bits I supply, a draw is finite and inside the support.
+3. The same bits always give me the same draw.
+4. With uniform bits, my draws follow the cumulative probabilities.
+5. Cumulative probabilities agree with the summed mass or the integrated density, to within the
+   error that README.md gives.
+6. A draw never hangs. A larger mean doesn't make it take more work, and if my source keeps being
+   rejected I get an error, and never a made-up value.
