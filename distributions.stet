@@ -2,7 +2,18 @@
 
 pub module
 
+import ./families/exponential
+import ./families/parameters
+import ./families/supports
 import ./sampling/bits
+
+pub type Exponential = exponential.Exponential
+
+// What the continuous distributions draw. Each of these can be used as an F64.
+pub type Positive = supports.Positive
+
+// Building a distribution fails with this if a parameter is NaN, infinite or out of range.
+pub type InvalidParameter = parameters.InvalidParameter
 
 // A draw fails with this if the caller's bits keep being rejected.
 pub type TooManyRejections = bits.TooManyRejections

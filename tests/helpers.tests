@@ -1,4 +1,5 @@
 // Sources of bits, and checks that the tests of every distribution share.
+import math
 
 // Plays back a list of words, over and over.
 pub type Tape { words: List<u64>, pub readonly used: Size = 0 } where not words.is_empty()
@@ -13,4 +14,50 @@ pub fn Tape.next(edit self) -> u64 {
 // The word that stands for about this uniform number, with its low 12 bits clear.
 pub fn word_at(fraction: F64) -> u64 {
   u64(fraction.ldexp(52).to_int() else panic("a fraction is between 0 and 1")) << 12
+}
+
+pub const sample_size = 200_000
+pub const not_finite = [F64.nan(), F64.infinity(), -F64.infinity()]
+
+// The SplitMix64 generator, whose output is fixed by its definition.
+pub fn split_mix(state: u64) -> (u64, u64) {
+  after = state +% 0x9e37_79b9_7f4a_7c15
+  once = (after ^ (after >> 30)) *% 0xbf58_476d_1ce4_e5b9
+  twice = (once ^ (once >> 27)) *% 0x94d0_49bb_1331_11eb
+  (twice ^ (twice >> 31), after)
+}
+
+// Calls `use` with every sequence of four words from a set that reaches the ends of the uniform
+// numbers and of the ziggurats, with either sign.
+pub fn for_extreme_bits(use: fn(edit Tape)) {
+  top = u64.max_value() ^ 0xfff
+  words: List<u64> = [0, 0x1ff, word_at(0.5), word_at(0.27) | 0x101, top, top | 0x100, top | 0xff]
+  for a in words {
+    for b in words {
+      for c in words {
+        for d in words {
+          var tape = Tape.new([a, b, c, d])
+          use(edit tape)
+        }
+      }
+    }
+  }
+}
+
+// Integrates by Simpson's rule.
+pub fn integral(low: F64, high: F64, density: fn(F64) -> F64) -> F64 {
+  steps = 20_000
+  width = (high - low) / F64(steps)
+  var total = math.ExactSum.new()
+  for step in 0..=steps {
+    weight = if step == 0 or step == steps { 1.0 } else if step % 2 == 1 { 4.0 } else { 2.0 }
+    total.add(weight * width / 3.0 * density(low + F64(step) * width))
+  }
+
+  total.value()
+}
+
+// Whether a number is within a relative error of another.
+pub fn is_close(actual: F64, expected: F64, error: F64) -> Bool {
+  actual == expected or actual.is_near(expected, error * expected.abs())
 }

@@ -1,0 +1,46 @@
+import ../sampling/bits { TooManyRejections, advance, first_accepted }
+import ../sampling/ziggurat { try_exponential }
+import ./parameters { InvalidParameter, check_range, max_scale, min_scale }
+import ./supports { Positive }
+
+// The time until the next of a stream of independent events. Its mean is 1 / rate.
+pub type Exponential { pub readonly rate: F64 }
+
+// The rate is from 1e-290 to 1e290.
+pub fn Exponential.new(rate: F64) -> Exponential fails InvalidParameter {
+  claim succeeds == (1e-290 <= rate <= 1e290)
+  claim if succeeds { rate.is_finite() and result.rate == rate }
+
+  check_range("rate", rate, min_scale, max_scale)
+  Exponential { rate }
+}
+
+// Draws a number. `next` returns 64 random bits and the next state, and `state` is left after the
+// last word that was read, even if the draw fails.
+pub fn Exponential.draw<State: Owned>(
+  self,
+  edit state: State,
+  next: fn(State) -> (u64, State),
+) -> Positive fails TooManyRejections {
+  @draw_from(() => advance(edit state, next))
+}
+
+// The same as `draw`, for a generator that changes its own state.
+pub fn Exponential.draw_from(self, bits: fn() -> u64) -> Positive fails TooManyRejections {
+  claim terminates
+
+  first_accepted(() => try_exponential(bits)) / @rate
+}
+
+pub fn Exponential.density(self, x: F64) -> F64 {
+  if x < 0.0 { return 0.0 }
+
+  // A large rate joins the exponent, or the exponential could underflow before it was scaled.
+  if @rate > 1.0 and @rate * x > 700.0 { return (@rate.ln() - @rate * x).exp() }
+  @rate * (-@rate * x).exp()
+}
+
+// The probability of a draw that is at most x.
+pub fn Exponential.cumulative(self, x: F64) -> F64 {
+  if x <= 0.0 { 0.0 } else { -(-@rate * x).expm1() }
+}

@@ -1,0 +1,18 @@
+// The ranges that parameters are checked against when a distribution is built.
+
+// These leave room for a standard draw, which can be as large as a shape, to be scaled without
+// overflowing.
+pub const min_scale = 1e-290
+pub const max_scale = 1e290
+
+// Names the parameter that was refused, and the range that it has to be in, including both ends.
+pub data InvalidParameter { name: Text, value: F64, low: F64, high: F64 }
+
+InvalidParameter is Shown {
+  fn text(self) -> Text { "{@name} must be from {@low} to {@high}, but it is {@value}" }
+}
+
+pub fn check_range(name: Str, value: F64, low: F64, high: F64) fails InvalidParameter {
+  // The test is written this way around so that a NaN fails it.
+  if not (low <= value <= high) { fail InvalidParameter { name, value, low, high } }
+}
