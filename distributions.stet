@@ -3,13 +3,16 @@
 pub module
 
 import ./families/exponential
+import ./families/normal
 import ./families/parameters
 import ./families/supports
 import ./sampling/bits
 
+pub type Normal = normal.Normal
 pub type Exponential = exponential.Exponential
 
 // What the continuous distributions draw. Each of these can be used as an F64.
+pub type Finite = supports.Finite
 pub type Positive = supports.Positive
 
 // Building a distribution fails with this if a parameter is NaN, infinite or out of range.

@@ -54,3 +54,31 @@ pub inline fn try_exponential(bits: fn() -> u64) -> F64? {
   if layer == 0 { return exponential_tail_start - uniform(bits()).ln() }
   if exponential.height_in(layer, bits()) < (-x).exp() { x } else { none }
 }
+
+// This is a little above the usual 3.654, because the base layer counts the whole of its curve.
+// That lets a rejection in the tail start a new attempt, like any other.
+const normal_tail_start = 3.6554204190269415
+const normal = Ziggurat.new(normal_tail_start, normal_tail_start, bell, y => (-2.0 * y.ln()).sqrt())
+
+fn bell(x: F64) -> F64 { (-0.5 * x * x).exp() }
+
+// Makes one attempt at a standard normal draw, which is between -13 and 13.
+pub inline fn try_normal(bits: fn() -> u64) -> F64? {
+  // Bit 8 is the sign, since neither the layer nor the point uses it.
+  word = bits()
+  layer = u8.wrap(word)
+  sign = F64.from_bits((word & 0x100) << 55)
+  x = uniform(word) * normal.edges[layer]
+  if x < normal.edges[Int(layer) + 1] { return x.copysign(sign) }
+
+  if layer == 0 {
+    excess = -uniform(bits()).ln() / normal_tail_start
+    return if uniform(bits()) < bell(excess) {
+      (normal_tail_start + excess).copysign(sign)
+    } else {
+      none
+    }
+  }
+
+  if normal.height_in(layer, bits()) < bell(x) { x.copysign(sign) } else { none }
+}

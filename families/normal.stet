@@ -1,0 +1,49 @@
+import math { tau }
+import ../sampling/bits { TooManyRejections, advance, first_accepted }
+import ../sampling/ziggurat { try_normal }
+import ./parameters { InvalidParameter, check_range, max_scale, min_scale }
+import ./supports { Finite }
+
+const ln_root_tau = 0.5 * tau.ln()
+const root_half = 0.5.sqrt()
+
+// The bell curve.
+pub type Normal { pub readonly mean: F64, pub readonly standard_deviation: F64 }
+
+// The mean is from -1e290 to 1e290, and the standard deviation is from 1e-290 to 1e290.
+pub fn Normal.new(mean: F64, standard_deviation: F64) -> Normal fails InvalidParameter {
+  claim succeeds == (-1e290 <= mean <= 1e290 and 1e-290 <= standard_deviation <= 1e290)
+  claim if succeeds { mean.is_finite() and standard_deviation.is_finite() }
+  claim if succeeds {
+    result.mean == mean and result.standard_deviation == standard_deviation
+  }
+
+  check_range("mean", mean, -max_scale, max_scale)
+  check_range("standard_deviation", standard_deviation, min_scale, max_scale)
+  Normal { mean, standard_deviation }
+}
+
+// Draws a number. `next` returns 64 random bits and the next state, and `state` is left after the
+// last word that was read, even if the draw fails.
+pub fn Normal.draw<State: Owned>(self, edit state: State, next: fn(State) -> (u64, State)) -> Finite
+    fails TooManyRejections {
+  @draw_from(() => advance(edit state, next))
+}
+
+// The same as `draw`, for a generator that changes its own state.
+pub fn Normal.draw_from(self, bits: fn() -> u64) -> Finite fails TooManyRejections {
+  claim terminates
+
+  @mean + @standard_deviation * first_accepted(() => try_normal(bits))
+}
+
+pub fn Normal.density(self, x: F64) -> F64 {
+  // The scale joins the exponent, or the exponential could underflow before it was scaled.
+  z = @standardize(x)
+  (-0.5 * z * z - ln_root_tau - @standard_deviation.ln()).exp()
+}
+
+// The probability of a draw that is at most x.
+pub fn Normal.cumulative(self, x: F64) -> F64 { 0.5 * (-@standardize(x) * root_half).erfc() }
+
+fn Normal.standardize(self, x: F64) -> F64 { (x - @mean) / @standard_deviation }

@@ -1,0 +1,55 @@
+import distributions { InvalidParameter, Normal, TooManyRejections }
+import ./fit { continuous_misfit, misfit_limit }
+import ./helpers { for_extreme_bits, integral, is_close, not_finite, sample_size }
+
+test "a mean or a standard deviation that isn't finite or in range is refused" {
+  for mean in not_finite.list() + [-2e290, 2e290] {
+    expect Normal(mean, 1.0) fails InvalidParameter { name: "mean", .. }
+  }
+
+  for deviation in not_finite.list() + [0.0, -1.0, 9e-291, 2e290] {
+    expect Normal(0.0, deviation) fails InvalidParameter { name: "standard_deviation", .. }
+  }
+}
+
+test "draws follow the cumulative probabilities" {
+  (mean, deviation) = each((0.0, 1.0), (170.0, 7.5), (-1e290, 1e290), (0.0, 1e-290), (1e16, 1.0))
+  normal = Normal(mean, deviation)
+  misfit = continuous_misfit(
+    sample_size,
+    (edit rng) => normal.draw_from(() => rng.next()),
+    x => normal.cumulative(x),
+  )
+  expect misfit < misfit_limit
+}
+
+test "extreme bits give finite draws" {
+  normal = Normal(each(-1e290, 1e290), each(1e-290, 1e290))
+  for_extreme_bits((edit tape) => {
+    x = normal.draw_from(() => tape.next()) catch _ { return }
+    expect x.is_finite()
+  })
+}
+
+test "a stuck source fails" {
+  var used = 0
+  expect Normal(0.0, 1.0).draw(edit used, n => (u64.max_value(), n + 1)) fails TooManyRejections {}
+}
+
+test "the cumulative probability is the density's integral" {
+  normal = Normal(10.0, 2.0)
+  x = each(3.0, 9.0, 10.0, 11.5, 20.0)
+  expect normal.cumulative(x).is_near(integral(-8.0, x, t => normal.density(t)), 1e-13)
+}
+
+test "the density and the cumulative probability are defined everywhere" {
+  normal = Normal(1e290, 1e-290)
+  for x in [-F64.infinity(), F64.min_value(), 0.0] {
+    expect normal.density(x) == 0.0 and normal.cumulative(x) == 0.0
+  }
+
+  expect is_close(normal.density(1e290), 3.989422804014327e289, 1e-12)
+  expect normal.cumulative(1e290) == 0.5
+  expect normal.density(F64.infinity()) == 0.0 and normal.cumulative(F64.infinity()) == 1.0
+  expect normal.density(F64.nan()).is_nan() and normal.cumulative(F64.nan()).is_nan()
+}
