@@ -1,0 +1,101 @@
+// The regularized incomplete gamma and beta functions, which give four of the distributions their
+// cumulative probabilities. Each works out the tail that lies away from the peak, so that a tiny
+// probability keeps its digits.
+import ./convergence { continued_fraction, max_terms, negligible, tail_integral }
+import ./saddle_point { binomial_gap, ln_bend, ln_binomial_term, ln_poisson_term, poisson_gap }
+
+// Near the peak, the series and fractions need more terms as a shape grows. From here on the
+// density is close enough to a bell curve to integrate at a fixed cost.
+const large_shape = 500.0
+
+// The probabilities on each side of a point.
+pub data Tails { below: F64, above: F64 }
+
+// With a tiny shape one tail holds nearly everything, and rounding can take it just past 1.
+fn Tails.from_below(below: F64) -> Tails {
+  Tails { below: min(below, 1.0), above: 1.0 - min(below, 1.0) }
+}
+
+fn Tails.mirrored(self) -> Tails { Tails { below: @above, above: @below } }
+
+// The tails of a gamma distribution, at a finite x that isn't negative.
+pub fn gamma_tails(shape: F64, x: F64, scale: F64) -> Tails {
+  gap = poisson_gap(shape, x, scale)
+  term = ln_poisson_term(shape, x, scale).exp()
+  if term == 0.0 {
+    return Tails.from_below(if gap > 0.0 { 0.0 } else { 1.0 })
+  }
+
+  if shape >= large_shape {
+    power = shape - 1.0
+    if gap > 1.0 {
+      Tails.from_below(term * shape * tail_integral(gap - 1.0, power, s => power * ln_bend(-s)))
+    } else {
+      Tails.from_below(term * shape * tail_integral(1.0 - gap, power, s => power * ln_bend(s)))
+        .mirrored()
+    }
+  } else if gap > -1.0 {
+    Tails.from_below(term * gamma_series(shape, x / scale))
+  } else {
+    // This is Legendre's fraction.
+    fraction = continued_fraction(1.0 - gap, n => (n * (shape - n), 2.0 * n + 1.0 - gap))
+    Tails.from_below(term * shape / fraction).mirrored()
+  }
+}
+
+// Returns 1 + z / (shape + 1) + z^2 / ((shape + 1) * (shape + 2)) + …
+fn gamma_series(shape: F64, z: F64) -> F64 {
+  var term = 1.0, total = 1.0
+  for n in 1..max_terms {
+    term *= z / (shape + F64(n))
+    total += term
+    if term <= negligible * total { return total }
+  }
+
+  panic("the gamma series didn't converge")
+}
+
+// The tails of a beta distribution with the shapes a and b, at an x from 0 to 1.
+pub fn beta_tails(a: F64, b: F64, x: F64) -> Tails {
+  y = 1.0 - x
+  gap = binomial_gap(a, b, x)
+  term = ln_binomial_term(a, b, x).exp()
+  if term == 0.0 {
+    return Tails.from_below(if gap > 0.0 { 0.0 } else { 1.0 })
+  }
+
+  // The fraction converges quickly below (a + 1) / (a + b + 2), and the integral needs the density
+  // to fall away from x. Mirroring the distribution puts x on the right side for either.
+  is_large = min(a, b) >= large_shape
+  turning_gap = if is_large { y - x } else { x - y }
+  if gap > turning_gap {
+    Tails.from_below(term * lower_beta_ratio(a, b, x, y, gap))
+  } else {
+    Tails.from_below(term * lower_beta_ratio(b, a, y, x, -gap)).mirrored()
+  }
+}
+
+// Returns the tail below x, divided by the binomial term there.
+fn lower_beta_ratio(a: F64, b: F64, x: F64, y: F64, gap: F64) -> F64 {
+  share = b / (a + b)
+  if min(a, b) >= large_shape {
+    // The variable s stands for the point x - x * y * s.
+    curvature = (a - 1.0) * y * y + (b - 1.0) * x * x
+    area = tail_integral(
+      gap + x - y,
+      curvature,
+      s => (a - 1.0) * ln_bend(-y * s) + (b - 1.0) * ln_bend(x * s),
+    )
+    return a * share * area
+  }
+
+  // This is DiDonato and Morris's fraction, divided by a so that a tiny one can't underflow. It
+  // uses the gap wherever a large shape would cause cancellation.
+  share / continued_fraction((gap + 1.0) / (a + 1.0), n => {
+    width = a + (2.0 * n - 1.0)
+    pull = n * (b - n) * x / width
+    growth = if n == 1.0 { 1.0 } else { a + (n - 1.0) }
+    numerator = growth * (a + b + (n - 1.0)) * x * pull / width
+    (numerator, n + pull + (a + n) * (gap + 1.0 + n * (1.0 + y)) / (width + 2.0))
+  })
+}

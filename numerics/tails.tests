@@ -1,0 +1,35 @@
+import ../tests/helpers { is_close }
+
+test "gamma tails match their closed forms" {
+  x = each(1e-20, 0.3, 1.4, 1.6, 2.5, 30.0)
+  expect is_close(gamma_tails(1.0, x, 1.0).below, -(-x).expm1(), 1e-13)
+  expect is_close(gamma_tails(1.0, x, 1.0).above, (-x).exp(), 1e-13)
+  expect is_close(gamma_tails(0.5, 2.0 * x, 2.0).below, x.sqrt().erf(), 1e-13)
+  expect is_close(gamma_tails(0.5, 2.0 * x, 2.0).above, x.sqrt().erfc(), 1e-13)
+}
+
+test "beta tails match their closed forms" {
+  x = each(1e-20, 0.01, 0.3, 0.5, 0.9)
+  expect is_close(beta_tails(0.5, 0.5, x).below, x.sqrt().asin() / 1.0.asin(), 1e-13)
+  expect is_close(beta_tails(2.5, 1.0, x).below, x.pow(2.5), 1e-13)
+  expect is_close(beta_tails(1.0, 7.5, x).above, (7.5 * (-x).log1p()).exp(), 1e-13)
+}
+
+test "a symmetric beta has half on each side of its middle" {
+  shape = each(1e-300, 0.1, 3.0, 499.0, 500.0, 1e15)
+  expect beta_tails(shape, shape, 0.5).below.is_near(0.5, 1e-14)
+}
+
+fn expect_same_tails(first: Tails, second: Tails) {
+  expect is_close(first.below, second.below, 1e-12) and is_close(first.above, second.above, 1e-12)
+}
+
+test "the methods agree at the shape where one takes over from the other" {
+  smaller = large_shape.nextafter(0.0)
+  x = each(200.0, 470.0, 498.5, 499.5, 500.5, 501.5, 530.0, 900.0)
+  expect_same_tails(gamma_tails(smaller, x, 1.0), gamma_tails(large_shape, x, 1.0))
+
+  other = each(500.0, 3000.0, 1e15)
+  share = x / (500.0 + other)
+  expect_same_tails(beta_tails(smaller, other, share), beta_tails(large_shape, other, share))
+}
