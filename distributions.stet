@@ -3,6 +3,7 @@
 pub module
 
 import ./families/exponential
+import ./families/gamma
 import ./families/normal
 import ./families/parameters
 import ./families/supports
@@ -10,6 +11,7 @@ import ./sampling/bits
 
 pub type Normal = normal.Normal
 pub type Exponential = exponential.Exponential
+pub type Gamma = gamma.Gamma
 
 // What the continuous distributions draw. Each of these can be used as an F64.
 pub type Finite = supports.Finite

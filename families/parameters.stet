@@ -5,6 +5,13 @@
 pub const min_scale = 1e-290
 pub const max_scale = 1e290
 
+// A logarithm of a draw is about -1 / shape, which has to be finite.
+pub const min_shape = 1e-300
+
+// The limit on a shape, a Poisson mean and a number of trials. Up to well past it, an F64 holds
+// every whole number.
+pub const max_count = 1e15
+
 // Names the parameter that was refused, and the range that it has to be in, including both ends.
 pub data InvalidParameter { name: Text, value: F64, low: F64, high: F64 }
 

@@ -1,0 +1,60 @@
+import ../numerics/saddle_point { ln_poisson_term }
+import ../numerics/tails { gamma_tails }
+import ../sampling/bits { TooManyRejections, advance, first_accepted }
+import ../sampling/standard_gamma { StandardGamma }
+import ./parameters { InvalidParameter, check_range, max_count, max_scale, min_scale, min_shape }
+import ./supports { Positive, smallest_positive }
+
+// A skewed distribution of positive numbers. Its mean is shape * scale.
+pub type Gamma { pub readonly shape: F64, pub readonly scale: F64, standard: StandardGamma }
+
+// The shape is from 1e-300 to 1e15, and the scale is from 1e-290 to 1e290. If you have a rate, the
+// scale is 1 / rate.
+pub fn Gamma.new(shape: F64, scale: F64) -> Gamma fails InvalidParameter {
+  claim succeeds == (1e-300 <= shape <= 1e15 and 1e-290 <= scale <= 1e290)
+  claim if succeeds { shape.is_finite() and scale.is_finite() }
+  claim if succeeds { result.shape == shape and result.scale == scale }
+
+  check_range("shape", shape, min_shape, max_count)
+  check_range("scale", scale, min_scale, max_scale)
+  Gamma { shape, scale, standard: StandardGamma(shape) }
+}
+
+// Draws a number. `next` returns 64 random bits and the next state, and `state` is left after the
+// last word that was read, even if the draw fails.
+pub fn Gamma.draw<State: Owned>(
+  self,
+  edit state: State,
+  next: fn(State) -> (u64, State),
+) -> Positive fails TooManyRejections {
+  @draw_from(() => advance(edit state, next))
+}
+
+// The same as `draw`, for a generator that changes its own state.
+pub fn Gamma.draw_from(self, bits: fn() -> u64) -> Positive fails TooManyRejections {
+  claim terminates
+
+  x = if @standard.can_underflow() {
+    (first_accepted(() => @standard.try_logarithm(bits)) + @scale.ln()).exp()
+  } else {
+    first_accepted(() => @standard.try_draw(bits)) * @scale
+  }
+
+  max(x, smallest_positive)
+}
+
+// With a shape below 1, this is infinite at 0, and can overflow to infinity just above it.
+pub fn Gamma.density(self, x: F64) -> F64 {
+  if x.is_nan() { return x }
+  if x < 0.0 or x == F64.infinity() { return 0.0 }
+  if x == 0.0 { return x.abs().pow(@shape - 1.0) / @scale }
+  (ln_poisson_term(@shape, x, @scale) + @shape.ln() - x.ln()).exp()
+}
+
+// The probability of a draw that is at most x.
+pub fn Gamma.cumulative(self, x: F64) -> F64 {
+  if x.is_nan() { return x }
+  if x <= 0.0 { return 0.0 }
+  if x == F64.infinity() { return 1.0 }
+  gamma_tails(@shape, x, @scale).below
+}

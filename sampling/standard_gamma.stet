@@ -1,0 +1,42 @@
+// Marsaglia and Tsang's rejection method for a gamma distribution whose scale is 1.
+//
+// It needs a shape of at least 1. A smaller one is drawn with the shape plus 1, and multiplied by
+// uniform^(1 / shape). That factor underflows easily, so such draws are made as logarithms.
+import ../numerics/saddle_point { ln_bend }
+import ./bits { uniform }
+import ./ziggurat { try_exponential, try_normal }
+
+// A candidate is center * (1 + spread * z)^3, for a standard normal z.
+pub type StandardGamma { shape: F64, center: F64, spread: F64 }
+
+pub fn StandardGamma.new(shape: F64) -> StandardGamma {
+  center = if shape < 1.0 { shape + 2.0 / 3.0 } else { shape - 1.0 / 3.0 }
+  StandardGamma { shape, center, spread: 1.0 / (9.0 * center).sqrt() }
+}
+
+// Whether draws have to be made by try_logarithm.
+pub fn StandardGamma.can_underflow(self) -> Bool { @shape < 1.0 }
+
+// Makes one attempt at a draw. If the shape is below 1, this draws with the shape plus 1.
+pub fn StandardGamma.try_draw(self, bits: fn() -> u64) -> F64? {
+  z = try try_normal(bits)
+  t = @spread * z
+  if t <= -1.0 { return none }
+
+  // The first test is a cheap lower bound on the second.
+  height = uniform(bits())
+  is_accepted = height < 1.0 - 0.0331 * (z * z) * (z * z) or height.ln() < @ln_acceptance(t)
+  if is_accepted { @center * (1.0 + t) * (1.0 + t) * (1.0 + t) } else { none }
+}
+
+// This is z^2 / 2 + center * (1 - v + ln v) for v = (1 + t)^3, with its largest terms canceled on
+// paper. Rounding them would leave an error of center * 1e-16.
+fn StandardGamma.ln_acceptance(self, t: F64) -> F64 {
+  @center * (3.0 * ln_bend(t) + t * t * (1.5 - t))
+}
+
+// Makes one attempt at the logarithm of a draw, for any shape.
+pub fn StandardGamma.try_logarithm(self, bits: fn() -> u64) -> F64? {
+  logarithm = (try @try_draw(bits)).ln()
+  if @can_underflow() { logarithm - (try try_exponential(bits)) / @shape } else { logarithm }
+}

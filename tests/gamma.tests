@@ -1,0 +1,75 @@
+import distributions { Gamma, InvalidParameter, TooManyRejections }
+import ./fit { continuous_misfit, misfit_limit }
+import ./helpers { for_extreme_bits, integral, is_close, not_finite, sample_size }
+
+test "a shape or a scale that isn't finite or in range is refused" {
+  for shape in not_finite.list() + [0.0, -1.0, 9e-301, 1.1e15] {
+    expect Gamma(shape, 1.0) fails InvalidParameter { name: "shape", .. }
+  }
+
+  for scale in not_finite.list() + [0.0, -1.0, 9e-291, 2e290] {
+    expect Gamma(1.0, scale) fails InvalidParameter { name: "scale", .. }
+  }
+}
+
+fn misfit_of(gamma: Gamma) -> F64 {
+  continuous_misfit(
+    sample_size,
+    (edit rng) => gamma.draw_from(() => rng.next()),
+    x => gamma.cumulative(x),
+  )
+}
+
+test "draws follow the cumulative probabilities" {
+  expect misfit_of(Gamma(each(0.05, 0.5, 0.999, 1.0, 2.5, 40.0, 1e4, 1e15), 3.0)) < misfit_limit
+}
+
+test "draws follow them at the extreme scales, even if they would underflow before scaling" {
+  expect misfit_of(Gamma(each(1e-300, 0.001, 1.0, 1e15), each(1e-290, 1e290))) < misfit_limit
+}
+
+test "a draw that underflows is the smallest positive number" {
+  var state: u64 = 0
+  expect Gamma(1e-300, 1.0).draw(edit state, n => (n, n)) == 5e-324
+}
+
+test "extreme bits give finite, positive draws" {
+  gamma = Gamma(each(1e-300, 0.001, 0.999, 1.0, 1e15), each(1e-290, 1e290))
+  for_extreme_bits((edit tape) => {
+    x = gamma.draw_from(() => tape.next()) catch _ { return }
+    expect x.is_finite() and x > 0.0
+  })
+}
+
+test "a stuck source fails" {
+  expect Gamma(each(0.5, 2.0), 1.0).draw_from(() => u64.max_value()) fails TooManyRejections {}
+}
+
+test "the cumulative probability is the density's integral" {
+  gamma = Gamma(each(0.01, 0.5, 1.0, 2.5, 499.0, 500.0, 1e5), 3.0)
+  mean = gamma.shape * 3.0
+  deviation = gamma.shape.sqrt() * 3.0
+  low = max(mean - 3.0 * deviation, 0.1 * deviation)
+  high = mean + each(0.0, 0.5, 3.0) * deviation
+  expected = integral(low, high, x => gamma.density(x))
+  expect (gamma.cumulative(high) - gamma.cumulative(low)).is_near(expected, 1e-13)
+}
+
+test "the density at 0 is its limit from above" {
+  expect [0.5, 1.0, 2.0].map(shape => Gamma(shape, 4.0).density(0.0)) == [F64.infinity(), 0.25, 0.0]
+  expect is_close(Gamma(1.0, 4.0).density(5e-324), 0.25, 1e-12)
+}
+
+test "the density and the cumulative probability are defined everywhere" {
+  gamma = Gamma(each(1e-300, 1.0, 1e15), each(1e-290, 1e290))
+  for x in [-F64.infinity(), -5e-324] {
+    expect gamma.density(x) == 0.0 and gamma.cumulative(x) == 0.0
+  }
+
+  for x in [F64.max_value(), F64.infinity()] {
+    expect gamma.density(x) == 0.0 and gamma.cumulative(x) == 1.0
+  }
+
+  expect gamma.cumulative(0.0) == 0.0
+  expect gamma.density(F64.nan()).is_nan() and gamma.cumulative(F64.nan()).is_nan()
+}
