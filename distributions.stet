@@ -2,6 +2,7 @@
 
 pub module
 
+import ./families/beta
 import ./families/exponential
 import ./families/gamma
 import ./families/normal
@@ -12,10 +13,12 @@ import ./sampling/bits
 pub type Normal = normal.Normal
 pub type Exponential = exponential.Exponential
 pub type Gamma = gamma.Gamma
+pub type Beta = beta.Beta
 
 // What the continuous distributions draw. Each of these can be used as an F64.
 pub type Finite = supports.Finite
 pub type Positive = supports.Positive
+pub type Proportion = supports.Proportion
 
 // Building a distribution fails with this if a parameter is NaN, infinite or out of range.
 pub type InvalidParameter = parameters.InvalidParameter

@@ -47,7 +47,7 @@ pub fn Gamma.draw_from(self, bits: fn() -> u64) -> Positive fails TooManyRejecti
 pub fn Gamma.density(self, x: F64) -> F64 {
   if x.is_nan() { return x }
   if x < 0.0 or x == F64.infinity() { return 0.0 }
-  if x == 0.0 { return x.abs().pow(@shape - 1.0) / @scale }
+  if x == 0.0 { return 0.0.pow(@shape - 1.0) / @scale }
   (ln_poisson_term(@shape, x, @scale) + @shape.ln() - x.ln()).exp()
 }
 

@@ -3,6 +3,8 @@
 
 pub type Finite = F64 where it.is_finite()
 pub type Positive = F64 where 0.0 < it <= F64.max_value()
+pub type Proportion = F64 where 0.0 < it < 1.0
 
-// A draw that would round to 0 is rounded up to this, the nearest F64 inside the support.
+// A draw that would round to an end of its support becomes the nearest F64 inside it.
 pub const smallest_positive = F64.from_bits(1)
+pub const largest_proportion = 1.0 - F64.epsilon() / 2.0

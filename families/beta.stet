@@ -1,0 +1,80 @@
+import ../numerics/saddle_point { ln_binomial_term }
+import ../numerics/tails { beta_tails }
+import ../sampling/bits { TooManyRejections, advance, first_accepted }
+import ../sampling/standard_gamma { StandardGamma }
+import ./parameters { InvalidParameter, check_range, max_count, min_shape }
+import ./supports { Proportion, largest_proportion, smallest_positive }
+
+// A distribution of proportions. Its mean is alpha / (alpha + beta).
+pub type Beta {
+  pub readonly alpha: F64,
+  pub readonly beta: F64,
+  // A draw is the first of these gamma draws, as a share of their sum.
+  part: StandardGamma,
+  rest: StandardGamma,
+}
+
+// Both shapes are from 1e-300 to 1e15.
+pub fn Beta.new(alpha: F64, beta: F64) -> Beta fails InvalidParameter {
+  claim succeeds == (1e-300 <= alpha <= 1e15 and 1e-300 <= beta <= 1e15)
+  claim if succeeds { alpha.is_finite() and beta.is_finite() }
+  claim if succeeds { result.alpha == alpha and result.beta == beta }
+
+  check_range("alpha", alpha, min_shape, max_count)
+  check_range("beta", beta, min_shape, max_count)
+  Beta { alpha, beta, part: StandardGamma(alpha), rest: StandardGamma(beta) }
+}
+
+// Draws a number. `next` returns 64 random bits and the next state, and `state` is left after the
+// last word that was read, even if the draw fails.
+pub fn Beta.draw<State: Owned>(
+  self,
+  edit state: State,
+  next: fn(State) -> (u64, State),
+) -> Proportion fails TooManyRejections {
+  @draw_from(() => advance(edit state, next))
+}
+
+// The same as `draw`, for a generator that changes its own state.
+pub fn Beta.draw_from(self, bits: fn() -> u64) -> Proportion fails TooManyRejections {
+  claim terminates
+
+  first_accepted(() => @try_draw(bits)).clamp(smallest_positive, largest_proportion)
+}
+
+fn Beta.try_draw(self, bits: fn() -> u64) -> F64? {
+  if not (@part.can_underflow() or @rest.can_underflow()) {
+    return share(try @part.try_draw(bits), try @rest.try_draw(bits))
+  }
+
+  // Both draws are divided by the larger, so they can't both underflow.
+  ln_odds = (try @part.try_logarithm(bits)) - (try @rest.try_logarithm(bits))
+  if ln_odds < 0.0 { share(ln_odds.exp(), 1.0) } else { share(1.0, (-ln_odds).exp()) }
+}
+
+// Returns part / (part + rest). Finding the smaller share first keeps the last bit right near 1.
+fn share(part: F64, rest: F64) -> F64 {
+  smaller = min(part, rest) / (part + rest)
+  if part < rest { smaller } else { 1.0 - smaller }
+}
+
+// This is infinite at 0 if alpha is below 1, and at 1 if beta is. It can overflow to infinity just
+// above 0.
+pub fn Beta.density(self, x: F64) -> F64 {
+  if x.is_nan() { return x }
+  if x < 0.0 or x > 1.0 { return 0.0 }
+  if x == 0.0 { return 0.0.pow(@alpha - 1.0) * @beta }
+  if x == 1.0 { return 0.0.pow(@beta - 1.0) * @alpha }
+
+  // This is alpha * beta / (alpha + beta), in an order that can't underflow.
+  factor = min(@alpha, @beta) * (max(@alpha, @beta) / (@alpha + @beta))
+  (ln_binomial_term(@alpha, @beta, x) + factor.ln() - (x * (1.0 - x)).ln()).exp()
+}
+
+// The probability of a draw that is at most x.
+pub fn Beta.cumulative(self, x: F64) -> F64 {
+  if x.is_nan() { return x }
+  if x <= 0.0 { return 0.0 }
+  if x >= 1.0 { return 1.0 }
+  beta_tails(@alpha, @beta, x).below
+}

@@ -1,0 +1,75 @@
+import distributions { Beta, InvalidParameter, TooManyRejections }
+import ./fit { continuous_misfit, misfit_limit }
+import ./helpers { for_extreme_bits, integral, not_finite, sample_size, split_mix }
+
+test "a shape that isn't finite or in range is refused" {
+  for shape in not_finite.list() + [0.0, -1.0, 9e-301, 1.1e15] {
+    expect Beta(shape, 1.0) fails InvalidParameter { name: "alpha", .. }
+    expect Beta(1.0, shape) fails InvalidParameter { name: "beta", .. }
+  }
+}
+
+fn misfit_of(beta: Beta) -> F64 {
+  continuous_misfit(
+    sample_size,
+    (edit rng) => beta.draw_from(() => rng.next()),
+    x => beta.cumulative(x),
+  )
+}
+
+test "draws follow the cumulative probabilities" {
+  expect misfit_of(Beta(each(0.3, 1.0, 12.0, 700.0), each(0.5, 2.0, 9000.0))) < misfit_limit
+}
+
+test "draws follow them at the extreme shapes" {
+  expect misfit_of(Beta(each(1e-300, 0.002, 1e15), each(3e-300, 1.0, 1e15))) < misfit_limit
+}
+
+test "with two tiny shapes, draws are next to 0 and 1 in the shapes' proportion" {
+  beta = Beta(1e-300, 3e-300)
+  var state: u64 = 1
+  draws = List.filled_by(10_000, _ => F64(beta.draw(edit state, split_mix)))
+  high = draws.count(x => x == 1.0.nextafter(0.0))
+  expect 2300 < high < 2700
+  expect draws.count(x => x == 5e-324) == 10_000 - high
+}
+
+test "extreme bits give draws strictly between 0 and 1" {
+  beta = Beta(each(1e-300, 0.001, 1.0, 1e15), each(1e-300, 1.0, 1e15))
+  for_extreme_bits((edit tape) => {
+    x = beta.draw_from(() => tape.next()) catch _ { return }
+    expect 0.0 < x < 1.0
+  })
+}
+
+test "a stuck source fails" {
+  expect Beta(each(0.5, 2.0), 2.0).draw_from(() => u64.max_value()) fails TooManyRejections {}
+}
+
+test "the cumulative probability is the density's integral" {
+  beta = Beta(each(0.5, 2.5, 499.0, 800.0), each(0.7, 4.0, 1500.0))
+  total = beta.alpha + beta.beta
+  mean = beta.alpha / total
+  deviation = (mean * (1.0 - mean) / (total + 1.0)).sqrt()
+  low = max(mean - 3.0 * deviation, 0.3 * mean)
+  high = min(mean + each(0.0, 2.0) * deviation, 0.7 + 0.3 * mean)
+  expected = integral(low, high, x => beta.density(x))
+  expect (beta.cumulative(high) - beta.cumulative(low)).is_near(expected, 1e-13)
+}
+
+test "the density at each end is its limit from inside" {
+  limits = [F64.infinity(), 4.0, 0.0]
+  expect [0.5, 1.0, 2.0].map(shape => Beta(shape, 4.0).density(0.0)) == limits
+  expect [0.5, 1.0, 2.0].map(shape => Beta(4.0, shape).density(1.0)) == limits
+}
+
+test "the density and the cumulative probability are defined everywhere" {
+  beta = Beta(each(1e-300, 1.0, 1e15), each(1e-300, 1.0, 1e15))
+  for x in [-F64.infinity(), -5e-324] {
+    expect beta.density(x) == 0.0 and beta.cumulative(x) == 0.0
+  }
+
+  for x in [1.1, F64.infinity()] { expect beta.density(x) == 0.0 and beta.cumulative(x) == 1.0 }
+  expect beta.cumulative(0.0) == 0.0 and beta.cumulative(1.0) == 1.0
+  expect beta.density(F64.nan()).is_nan() and beta.cumulative(F64.nan()).is_nan()
+}
