@@ -1,0 +1,56 @@
+import ../numerics/saddle_point { ln_poisson_term }
+import ../tests/helpers { word_at }
+
+// Inverts the masses 1/2, 1/4, 1/8 and so on.
+fn invert_halves(fraction: F64, last: Int) -> Int? {
+  try_inversion(word_at(fraction), 0.5, last, _ => 0.5)
+}
+
+test invert_halves {
+  0.0, 2  => some(0)
+  0.49, 2 => some(0)
+  0.51, 2 => some(1)
+  0.87, 2 => some(2)
+  0.88, 2 => none
+}
+
+// Returns the u that the hat takes to this distance from its center, by solving a quadratic.
+fn Hat.uniform_at(self, distance: F64) -> F64 {
+  middle = distance.abs() + 2.0 * @a + 0.5 * @b
+  distance / (middle + (middle * middle - 2.0 * @b * distance.abs()).sqrt())
+}
+
+// Rejection is exact if the hat is above every mass, and the squeeze is under those in the core. A
+// sample would have to be huge to show a small gap, so this checks the worst u for each count.
+fn expect_fit(hat: Hat, last: F64, ln_mass: fn(F64) -> F64) {
+  step = (hat.b / 100.0).ceil()
+  for steps in -400..=400 {
+    count = hat.whole + F64(steps) * step
+    if count < 0.0 or count > last { continue }
+
+    from = hat.uniform_at(count - hat.whole - hat.offset)
+    to = hat.uniform_at(count - hat.whole - hat.offset + 1.0)
+    expect hat.candidate(0.5 * (from + to)) == count
+
+    mass = ln_mass(count).exp()
+    expect mass <= min(hat.height_at(from), hat.height_at(to))
+    if from <= core and to >= -core {
+      expect mass >= hat.squeeze * hat.height_at(0.0.clamp(from, to))
+    }
+  }
+
+  // The share of attempts that are accepted is 1 / height.
+  expect 1.0 / hat.height > 0.7
+}
+
+// The fit is tightest for the smallest means, so those are tried closely.
+fn large_means() -> List<F64> {
+  List.filled_by(5000, i => large_mean + F64(i) / 100.0)
+    + List.filled_by(1000, i => 1e15 * 0.97.powi(i))
+}
+
+test "the Poisson hat fits every large mean, and accepts over 70% of attempts" {
+  for mean in large_means() {
+    expect_fit(Hat.for_poisson(mean), F64.infinity(), count => ln_poisson_term(count, mean, 1.0))
+  }
+}
