@@ -7,6 +7,7 @@ import ./families/exponential
 import ./families/gamma
 import ./families/normal
 import ./families/parameters
+import ./families/poisson
 import ./families/supports
 import ./sampling/bits
 
@@ -14,6 +15,7 @@ pub type Normal = normal.Normal
 pub type Exponential = exponential.Exponential
 pub type Gamma = gamma.Gamma
 pub type Beta = beta.Beta
+pub type Poisson = poisson.Poisson
 
 // What the continuous distributions draw. Each of these can be used as an F64.
 pub type Finite = supports.Finite

@@ -40,7 +40,7 @@ const stirling_series = [
   1.0 / 156.0,
 ]
 
-// Returns ln(n!) - (n ln n - n), which is below 20 for every count in use.
+// Returns ln(n!) - (n ln n - n), which is about ln(2 pi n) / 2.
 fn factorial_remainder(n: F64) -> F64 {
   if n == 0.0 { return 0.0 }
   if n < 10.0 { return (n + 1.0).ln_gamma() - n * (n.ln() - 1.0) }

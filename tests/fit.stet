@@ -17,6 +17,22 @@ pub fn continuous_misfit<E>(
   })
 }
 
+// The same, for a distribution of counts.
+pub fn count_misfit<E>(
+  size: Size,
+  draw: fn(edit random.Rng) -> Int fails E,
+  cumulative: fn(Int) -> F64,
+) -> F64 fails E {
+  misfit(
+    size,
+    (edit rng) => F64(draw(edit rng)),
+    x => {
+      count = x.to_int() else panic("a count is a whole number")
+      (cumulative(count - 1), cumulative(count))
+    },
+  )
+}
+
 // `span` gives the cumulative probabilities just before and just after a draw.
 fn misfit<E>(
   size: Size,

@@ -1,0 +1,63 @@
+import ../numerics/saddle_point { ln_poisson_term }
+import ../numerics/tails { gamma_tails }
+import ../sampling/bits { TooManyRejections, advance, first_accepted }
+import ../sampling/counts { Hat, large_mean, try_inversion }
+import ./parameters { InvalidParameter, check_range, max_count }
+
+// Up to here an F64 holds every count. Even with the largest mean, the chance of reaching it is far
+// below the smallest F64.
+const last_count = 1 << 53
+
+// The number of independent events in a period.
+pub type Poisson { pub readonly mean: F64, method: Method }
+
+// Inversion starts from the mass at 0.
+type Method = inversion(F64) | rejection(Hat)
+
+// The mean is from 0 to 1e15.
+pub fn Poisson.new(mean: F64) -> Poisson fails InvalidParameter {
+  claim succeeds == (0.0 <= mean <= 1e15)
+  claim if succeeds { mean.is_finite() and result.mean == mean }
+
+  check_range("mean", mean, 0.0, max_count)
+  Poisson {
+    mean,
+    method: if mean < large_mean {
+      :inversion((-mean).exp())
+    } else {
+      :rejection(Hat.for_poisson(mean))
+    },
+  }
+}
+
+// Draws a count. `next` returns 64 random bits and the next state, and `state` is left after the
+// last word that was read, even if the draw fails.
+pub fn Poisson.draw<State: Owned>(self, edit state: State, next: fn(State) -> (u64, State)) -> Int
+    fails TooManyRejections {
+  claim if succeeds { result >= 0 }
+
+  @draw_from(() => advance(edit state, next))
+}
+
+// The same as `draw`, for a generator that changes its own state.
+pub fn Poisson.draw_from(self, bits: fn() -> u64) -> Int fails TooManyRejections {
+  claim if succeeds { result >= 0 }
+  claim terminates
+
+  first_accepted(() => match @method {
+    :inversion(mass_at_zero) =>
+      try_inversion(bits(), mass_at_zero, last_count, count => @mean / (count + 1.0))
+    :rejection(hat) => hat.try_draw(bits, last_count, count => ln_poisson_term(count, @mean, 1.0))
+  })
+}
+
+// The probability of drawing exactly this count.
+pub fn Poisson.mass(self, count: Int) -> F64 {
+  if count < 0 { 0.0 } else { ln_poisson_term(F64(count), @mean, 1.0).exp() }
+}
+
+// The probability of drawing at most this count.
+pub fn Poisson.cumulative(self, count: Int) -> F64 {
+  // That happens exactly when the event after them comes too late.
+  if count < 0 { 0.0 } else { gamma_tails(F64(count) + 1.0, @mean, 1.0).above }
+}
