@@ -3,6 +3,7 @@
 pub module
 
 import ./families/beta
+import ./families/binomial
 import ./families/exponential
 import ./families/gamma
 import ./families/normal
@@ -16,6 +17,7 @@ pub type Exponential = exponential.Exponential
 pub type Gamma = gamma.Gamma
 pub type Beta = beta.Beta
 pub type Poisson = poisson.Poisson
+pub type Binomial = binomial.Binomial
 
 // What the continuous distributions draw. Each of these can be used as an F64.
 pub type Finite = supports.Finite

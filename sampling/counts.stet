@@ -1,5 +1,6 @@
 // The two methods that the Poisson and binomial distributions share: inversion for a small mean,
 // and Hörmann's transformed rejection for any other.
+import ../numerics/saddle_point { ln_binomial_term }
 import ./bits { uniform }
 
 // Inversion takes about one step for each unit of the mean, and the hats only fit from here up.
@@ -74,5 +75,22 @@ pub fn Hat.for_poisson(mean: F64) -> Hat {
     b,
     height: 1.1239 + 1.1328 / (b - 3.4),
     squeeze: 0.9277 - 3.6224 / (b - 2.0),
+  }
+}
+
+// The hat of the algorithm BTRS, for a binomial distribution with a large mean and a chance that is
+// at most 1/2.
+pub fn Hat.for_binomial(trials: F64, chance: F64) -> Hat {
+  whole = (trials * chance).floor()
+  deviation = (trials * chance * (1.0 - chance)).sqrt()
+  mode = ((trials + 1.0) * chance).floor()
+  b = 1.15 + 2.53 * deviation
+  Hat {
+    whole,
+    offset: trials.mul_add(chance, -whole) + 0.5,
+    a: -0.0873 + 0.0248 * b + 0.01 * chance,
+    b,
+    height: (2.83 + 5.1 / b) * deviation * ln_binomial_term(mode, trials - mode, chance).exp(),
+    squeeze: 0.92 - 4.2 / b,
   }
 }

@@ -54,3 +54,18 @@ test "the Poisson hat fits every large mean, and accepts over 70% of attempts" {
     expect_fit(Hat.for_poisson(mean), F64.infinity(), count => ln_poisson_term(count, mean, 1.0))
   }
 }
+
+test "the binomial hat fits every large mean, and accepts over 70% of attempts" {
+  rough_chance = each(0.5, 0.46, 0.3, 0.1, 0.01, 1e-9)
+  for mean in large_means() {
+    trials = (mean / rough_chance).ceil()
+    if trials > 1e15 { continue }
+
+    chance = mean / trials
+    expect_fit(
+      Hat.for_binomial(trials, chance),
+      trials,
+      count => ln_binomial_term(count, trials - count, chance),
+    )
+  }
+}

@@ -1,0 +1,79 @@
+import ../numerics/saddle_point { ln_binomial_term }
+import ../numerics/tails { beta_tails }
+import ../sampling/bits { TooManyRejections, advance, first_accepted }
+import ../sampling/counts { Hat, large_mean, try_inversion }
+import ./parameters { InvalidParameter, check_range, max_count }
+
+// The number of successes in independent trials that each have the same probability.
+pub type Binomial { pub readonly trials: Int, pub readonly probability: F64, method: Method }
+  claim 0 <= @trials <= 1_000_000_000_000_000
+
+// Both methods count the rarer of successes and failures. Inversion starts from the mass at 0.
+type Method = inversion(F64) | rejection(Hat)
+
+// There are from 0 to 1e15 trials, and the probability is from 0 to 1.
+pub fn Binomial.new(trials: Int, probability: F64) -> Binomial fails InvalidParameter {
+  claim succeeds == (0 <= trials <= 1_000_000_000_000_000 and 0.0 <= probability <= 1.0)
+  claim if succeeds { probability.is_finite() }
+  claim if succeeds {
+    result.trials == trials and result.probability == probability
+  }
+
+  check_range("trials", F64(trials), 0.0, max_count)
+  check_range("probability", probability, 0.0, 1.0)
+  Binomial { trials, probability, method: Method(F64(trials), rarer_chance(probability)) }
+}
+
+fn rarer_chance(probability: F64) -> F64 { min(probability, 1.0 - probability) }
+
+fn Method.new(trials: F64, chance: F64) -> Method {
+  if trials * chance >= large_mean { return :rejection(Hat.for_binomial(trials, chance)) }
+  :inversion((trials * (-chance).log1p()).exp())
+}
+
+// Draws a count. `next` returns 64 random bits and the next state, and `state` is left after the
+// last word that was read, even if the draw fails.
+pub fn Binomial.draw<State: Owned>(self, edit state: State, next: fn(State) -> (u64, State)) -> Int
+    fails TooManyRejections {
+  claim if succeeds { 0 <= result <= @trials }
+
+  @draw_from(() => advance(edit state, next))
+}
+
+// The same as `draw`, for a generator that changes its own state.
+pub fn Binomial.draw_from(self, bits: fn() -> u64) -> Int fails TooManyRejections {
+  claim if succeeds { 0 <= result <= @trials }
+  claim terminates
+
+  rarer = first_accepted(() => @try_count_rarer(bits))
+  if @probability > 0.5 { @trials - rarer } else { rarer }
+}
+
+fn Binomial.try_count_rarer(self, bits: fn() -> u64) -> Int? {
+  trials = F64(@trials)
+  chance = rarer_chance(@probability)
+  match @method {
+    :inversion(mass_at_zero) => {
+      odds = chance / (1.0 - chance)
+      try_inversion(bits(), mass_at_zero, @trials, count => odds * (trials - count) / (count + 1.0))
+    }
+    :rejection(hat) =>
+      hat.try_draw(bits, @trials, count => ln_binomial_term(count, trials - count, chance))
+  }
+}
+
+// The probability of drawing exactly this count.
+pub fn Binomial.mass(self, count: Int) -> F64 {
+  if count < 0 or count > @trials { return 0.0 }
+  ln_binomial_term(F64(count), F64(@trials - count), @probability).exp()
+}
+
+// The probability of drawing at most this count.
+pub fn Binomial.cumulative(self, count: Int) -> F64 {
+  if count < 0 { return 0.0 }
+  if count >= @trials { return 1.0 }
+
+  // Give each trial a uniform number, which succeeds if it's below the probability. The first to
+  // fail must be no later in their order than count + 1, whose number has this beta distribution.
+  beta_tails(F64(count + 1), F64(@trials - count), @probability).above
+}

@@ -1,0 +1,86 @@
+import distributions { Binomial, InvalidParameter, TooManyRejections }
+import math
+import ./fit { count_misfit, misfit_limit }
+import ./helpers { for_extreme_bits, is_close, not_finite, sample_size, split_mix }
+
+const most_trials = 1_000_000_000_000_000
+
+test "trials or a probability that isn't finite or in range is refused" {
+  for trials in [Int.min_value(), -1, most_trials + 1, Int.max_value()] {
+    expect Binomial(trials, 0.5) fails InvalidParameter { name: "trials", .. }
+  }
+
+  for probability in not_finite.list() + [-5e-324, 1.0.nextafter(2.0)] {
+    expect Binomial(1, probability) fails InvalidParameter { name: "probability", .. }
+  }
+}
+
+fn misfit_of(binomial: Binomial) -> F64 {
+  count_misfit(
+    sample_size,
+    (edit rng) => binomial.draw_from(() => rng.next()),
+    count => binomial.cumulative(count),
+  )
+}
+
+test "draws follow the cumulative probabilities" {
+  expect misfit_of(Binomial(each(1, 19, 20, 5000), each(0.001, 0.5, 0.8))) < misfit_limit
+}
+
+test "draws follow them with the most trials" {
+  expect misfit_of(Binomial(most_trials, each(3e-15, 2e-14, 0.3, 1.0 - 3e-15))) < misfit_limit
+}
+
+test "a certain outcome is always drawn" (word: u64) {
+  trials = each(0, 1, 7, most_trials)
+  for (probability, count) in [(0.0, 0), (-0.0, 0), (1.0, trials)] {
+    binomial = Binomial(trials, probability)
+    expect binomial.draw_from(() => word) == count
+    expect binomial.mass(count) == 1.0
+    expect binomial.mass(count - 1) == 0.0 and binomial.mass(count + 1) == 0.0
+    expect binomial.cumulative(count - 1) == 0.0 and binomial.cumulative(count) == 1.0
+  }
+}
+
+test "extreme bits give counts that could really happen" {
+  binomial = Binomial(each(0, 1, 20, most_trials), each(5e-324, 9e-15, 0.5, 1.0.nextafter(0.0)))
+  for_extreme_bits((edit tape) => {
+    count = binomial.draw_from(() => tape.next()) catch _ { return }
+    expect binomial.mass(count) > 1e-40
+  })
+}
+
+test "a draw reads fewer than three words on average, however large the mean is" {
+  binomial = Binomial(10.pow(each(0..=15)), each(0.1, 0.5, 0.999))
+  var state: u64 = 1, words = 0
+  for _ in 0..10_000 {
+    _ = binomial.draw(edit state, before => {
+      words += 1
+      split_mix(before)
+    })
+  }
+
+  expect words < 30_000
+}
+
+test "a stuck source fails" {
+  expect Binomial(100, 0.5).draw_from(() => 0) fails TooManyRejections {}
+}
+
+test "the cumulative probability is the sum of the masses" {
+  binomial = Binomial(each(1, 10, 700, 4000), each(1e-5, 0.3, 0.5, 0.999))
+  var total = math.ExactSum.new()
+  for count in 0..=binomial.trials {
+    total.add(binomial.mass(count))
+    expect binomial.cumulative(count).is_near(total.value(), 1e-13)
+    if total.value() > 1e-290 {
+      expect is_close(binomial.cumulative(count), total.value(), 1e-11)
+    }
+  }
+}
+
+test "the mass and the cumulative probability are defined for every count" {
+  binomial = Binomial(each(0, most_trials), 0.5)
+  expect binomial.mass(Int.min_value()) == 0.0 and binomial.cumulative(Int.min_value()) == 0.0
+  expect binomial.mass(Int.max_value()) == 0.0 and binomial.cumulative(Int.max_value()) == 1.0
+}
