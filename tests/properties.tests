@@ -1,0 +1,102 @@
+// Rules that hold for every distribution, tried on parameters from all over their ranges.
+import distributions { Beta, Binomial, Exponential, Gamma, Normal, Poisson }
+import random
+import ./helpers { split_mix }
+
+const rounds = 2000
+
+// A number whose exponent is uniform, either over its whole range or over the ordinary part of it.
+fn anywhere(edit rng: random.Rng, low: F64, high: F64) -> F64 {
+  (from, to) = if rng.chance(0.5) { (low, high) } else { (1e-3, min(high, 1e4)) }
+  (from.ln() + rng.float() * (to.ln() - from.ln())).exp().clamp(low, high)
+}
+
+fn any_shape(edit rng: random.Rng) -> F64 { anywhere(edit rng, 1e-300, 1e15) }
+
+// Takes what a distribution gives at two points, of which the first is no larger.
+fn expect_in_order(density: F64, first: F64, second: F64) {
+  expect density >= 0.0
+  expect 0.0 <= first <= 1.0 and 0.0 <= second <= 1.0 and first <= second + 2e-13
+}
+
+test "any gamma gives probabilities that rise from 0 to 1" (seed: u64) {
+  var rng = random.new(seed)
+  for _ in 0..rounds {
+    gamma = Gamma(any_shape(edit rng), anywhere(edit rng, 1e-290, 1e290))
+    typical = gamma.draw_from(() => rng.next())
+    for x in [F64(typical), gamma.scale * (gamma.shape + 1.0), anywhere(edit rng, 5e-324, 1e308)] {
+      expect_in_order(gamma.density(x), gamma.cumulative(x), gamma.cumulative(x * 1.001))
+    }
+  }
+}
+
+test "any beta gives probabilities that rise from 0 to 1" (seed: u64) {
+  var rng = random.new(seed)
+  for _ in 0..rounds {
+    beta = Beta(any_shape(edit rng), any_shape(edit rng))
+    typical = beta.draw_from(() => rng.next())
+    slowest = (beta.alpha + 1.0) / (beta.alpha + beta.beta + 2.0)
+    edge = anywhere(edit rng, 5e-324, 1.0)
+    for x in [F64(typical), slowest, edge, 1.0 - edge] {
+      expect_in_order(beta.density(x), beta.cumulative(x), beta.cumulative(x * 1.001))
+    }
+  }
+}
+
+test "any Poisson's cumulative probability steps up by the mass" (seed: u64) {
+  var rng = random.new(seed)
+  for _ in 0..rounds {
+    poisson = Poisson(anywhere(edit rng, 5e-324, 1e15))
+    for count in [poisson.draw_from(() => rng.next()), rng.below(1 << rng.below(62))] {
+      (before, after) = (poisson.cumulative(count - 1), poisson.cumulative(count))
+      expect_in_order(poisson.mass(count), before, after)
+      expect (after - before).is_near(poisson.mass(count), 1e-13)
+    }
+  }
+}
+
+test "any binomial's cumulative probability steps up by the mass" (seed: u64) {
+  var rng = random.new(seed)
+  for _ in 0..rounds {
+    trials = rng.below(10.pow(rng.below(16)) + 1)
+    chance = anywhere(edit rng, 5e-324, 1.0)
+    binomial = Binomial(trials, if rng.chance(0.5) { chance } else { 1.0 - chance })
+    for count in [binomial.draw_from(() => rng.next()), rng.below(trials + 1)] {
+      (before, after) = (binomial.cumulative(count - 1), binomial.cumulative(count))
+      expect_in_order(binomial.mass(count), before, after)
+      expect (after - before).is_near(binomial.mass(count), 1e-13)
+    }
+  }
+}
+
+// One draw by each method of each distribution.
+fn draw_from_each(edit state: u64) -> List<F64> {
+  [
+    Normal(1.0, 2.0).draw(edit state, split_mix),
+    Exponential(3.0).draw(edit state, split_mix),
+    Gamma(0.2, 2.0).draw(edit state, split_mix),
+    Gamma(5.0, 2.0).draw(edit state, split_mix),
+    Beta(0.2, 3.0).draw(edit state, split_mix),
+    Beta(40.0, 960.0).draw(edit state, split_mix),
+    F64(Poisson(4.0).draw(edit state, split_mix)),
+    F64(Poisson(1e12).draw(edit state, split_mix)),
+    F64(Binomial(12, 0.7).draw(edit state, split_mix)),
+    F64(Binomial(1000, 0.3).draw(edit state, split_mix)),
+  ]
+}
+
+test "the same state gives the same draws, and ends in the same state" (seed: u64) {
+  var first = seed, second = seed
+  expect draw_from_each(edit first) == draw_from_each(edit second)
+  expect first == second
+}
+
+// Users replay simulations from their seeds, so a change that alters this number breaks them.
+test "a seed's draws never change" {
+  var state: u64 = 2027, checksum: u64 = 0
+  for _ in 0..20_000 {
+    for draw in draw_from_each(edit state) { checksum = split_mix(checksum ^ draw.bits()).0 }
+  }
+
+  expect checksum == 5_241_143_265_011_325_533
+}
