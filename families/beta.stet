@@ -32,13 +32,14 @@ pub fn Beta.draw<State: Owned>(
   edit state: State,
   next: fn(State) -> (u64, State),
 ) -> Proportion fails TooManyRejections {
+  claim advance.calls.size <= 1536  // No source can make it read more words.
+  claim terminates
+
   @draw_from(() => advance(edit state, next))
 }
 
 // The same as `draw`, for a generator that changes its own state.
 pub fn Beta.draw_from(self, bits: fn() -> u64) -> Proportion fails TooManyRejections {
-  claim terminates
-
   first_accepted(() => @try_draw(bits)).clamp(smallest_positive, largest_proportion)
 }
 

@@ -36,6 +36,8 @@ fn Method.new(trials: F64, chance: F64) -> Method {
 pub fn Binomial.draw<State: Owned>(self, edit state: State, next: fn(State) -> (u64, State)) -> Int
     fails TooManyRejections {
   claim if succeeds { 0 <= result <= @trials }
+  claim advance.calls.size <= 1536  // No source can make it read more words.
+  claim terminates
 
   @draw_from(() => advance(edit state, next))
 }
@@ -43,7 +45,6 @@ pub fn Binomial.draw<State: Owned>(self, edit state: State, next: fn(State) -> (
 // The same as `draw`, for a generator that changes its own state.
 pub fn Binomial.draw_from(self, bits: fn() -> u64) -> Int fails TooManyRejections {
   claim if succeeds { 0 <= result <= @trials }
-  claim terminates
 
   rarer = first_accepted(() => @try_count_rarer(bits))
   if @probability > 0.5 { @trials - rarer } else { rarer }

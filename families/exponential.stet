@@ -22,13 +22,14 @@ pub fn Exponential.draw<State: Owned>(
   edit state: State,
   next: fn(State) -> (u64, State),
 ) -> Positive fails TooManyRejections {
+  claim advance.calls.size <= 1536  // No source can make it read more words.
+  claim terminates
+
   @draw_from(() => advance(edit state, next))
 }
 
 // The same as `draw`, for a generator that changes its own state.
 pub fn Exponential.draw_from(self, bits: fn() -> u64) -> Positive fails TooManyRejections {
-  claim terminates
-
   first_accepted(() => try_exponential(bits)) / @rate
 }
 

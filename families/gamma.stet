@@ -27,13 +27,14 @@ pub fn Gamma.draw<State: Owned>(
   edit state: State,
   next: fn(State) -> (u64, State),
 ) -> Positive fails TooManyRejections {
+  claim advance.calls.size <= 1536  // No source can make it read more words.
+  claim terminates
+
   @draw_from(() => advance(edit state, next))
 }
 
 // The same as `draw`, for a generator that changes its own state.
 pub fn Gamma.draw_from(self, bits: fn() -> u64) -> Positive fails TooManyRejections {
-  claim terminates
-
   x = if @standard.can_underflow() {
     (first_accepted(() => @standard.try_logarithm(bits)) + @scale.ln()).exp()
   } else {

@@ -27,13 +27,14 @@ pub fn Normal.new(mean: F64, standard_deviation: F64) -> Normal fails InvalidPar
 // last word that was read, even if the draw fails.
 pub fn Normal.draw<State: Owned>(self, edit state: State, next: fn(State) -> (u64, State)) -> Finite
     fails TooManyRejections {
+  claim advance.calls.size <= 1536  // No source can make it read more words.
+  claim terminates
+
   @draw_from(() => advance(edit state, next))
 }
 
 // The same as `draw`, for a generator that changes its own state.
 pub fn Normal.draw_from(self, bits: fn() -> u64) -> Finite fails TooManyRejections {
-  claim terminates
-
   @mean + @standard_deviation * first_accepted(() => try_normal(bits))
 }
 

@@ -35,6 +35,8 @@ pub fn Poisson.new(mean: F64) -> Poisson fails InvalidParameter {
 pub fn Poisson.draw<State: Owned>(self, edit state: State, next: fn(State) -> (u64, State)) -> Int
     fails TooManyRejections {
   claim if succeeds { result >= 0 }
+  claim advance.calls.size <= 1536  // No source can make it read more words.
+  claim terminates
 
   @draw_from(() => advance(edit state, next))
 }
@@ -42,7 +44,6 @@ pub fn Poisson.draw<State: Owned>(self, edit state: State, next: fn(State) -> (u
 // The same as `draw`, for a generator that changes its own state.
 pub fn Poisson.draw_from(self, bits: fn() -> u64) -> Int fails TooManyRejections {
   claim if succeeds { result >= 0 }
-  claim terminates
 
   first_accepted(() => match @method {
     :inversion(mass_at_zero) =>

@@ -23,7 +23,10 @@ pub fn advance<State: Owned>(edit state: State, next: fn(State) -> (u64, State))
 // Returns the first attempt that isn't rejected. This is the only loop that reads bits, so that one
 // limit covers a whole draw.
 pub fn first_accepted<Draw: Plain>(attempt: fn() -> Draw?) -> Draw fails TooManyRejections {
-  for _ in 0..max_attempts {
+  for attempts in 0..max_attempts {
+    // The beta's attempts are the longest, at up to 12 words.
+    invariant advance.calls.size <= 12 * attempts
+
     if attempt() is some(draw) { return draw }
   }
 
