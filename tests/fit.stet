@@ -1,7 +1,7 @@
 // Measures how well a sample follows a distribution.
 import random
 
-// The misfit that a correct sampler stays under, for all but about one seed in 10,000.
+// The misfit that a correct sampler stays under, for all but a rare seed.
 pub const misfit_limit = 5.0
 
 // Returns the largest distance, in standard errors, between where a draw ranks in a sample and
@@ -45,13 +45,22 @@ fn misfit<E>(
 
   var worst = 0.0
   for rank in ranks_to_check(size) {
-    expected = F64(rank + 1) / F64(size + 1)
-    standard_error = (expected * (1.0 - expected) / F64(size)).sqrt()
-    (before, after) = span(F64.from_ordered_bits(sample[rank]))
-    worst = max(worst, max(before - expected, expected - after) / standard_error)
+    // Equal draws fill a run of ranks, and a bias shows at the ends of that run.
+    drawn = sample[rank]
+    first = sample.partition_point(other => other < drawn)
+    last = sample.partition_point(other => other <= drawn) - 1
+    (before, after) = span(F64.from_ordered_bits(drawn))
+    worst =
+      max(worst, max(standard_errors(before, first, size), -standard_errors(after, last, size)))
   }
 
   worst
+}
+
+// How far a probability is above the one that is expected for the draw with this rank.
+fn standard_errors(probability: F64, rank: Int, size: Size) -> F64 {
+  expected = F64(rank + 1) / F64(size + 1)
+  (probability - expected) / (expected * (1.0 - expected) / F64(size)).sqrt()
 }
 
 // Every percentile, and ranks that reach far into both tails.
