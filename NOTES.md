@@ -17,3 +17,11 @@
    error that README.md gives.
 6. A draw never hangs. A larger mean doesn't make it take more work, and if my source keeps being
    rejected I get an error, and never a made-up value.
+
+## Other rules
+- A density or a cumulative probability at NaN is NaN. At an infinity it's the limit there.
+- The density at an end of the support is its limit from inside. That is infinite for a gamma or
+  beta shape below 1, and a density that is too large for an F64 is infinite too.
+- A draw that fails leaves the state after the last word that it read, so the next one gets new bits.
+- Even a certain outcome, such as a Poisson mean of 0, reads one word.
+- If several parameters are invalid, the first is the one that's reported.
