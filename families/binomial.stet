@@ -74,7 +74,7 @@ pub fn Binomial.cumulative(self, count: Int) -> F64 {
   if count < 0 { return 0.0 }
   if count >= @trials { return 1.0 }
 
-  // Give each trial a uniform number, which succeeds if it's below the probability. The first to
-  // fail must be no later in their order than count + 1, whose number has this beta distribution.
+  // Say that a trial succeeds if its uniform number is below the probability. Then at most count
+  // succeed if the (count + 1)th smallest number is above it, and that has this beta distribution.
   beta_tails(F64(count + 1), F64(@trials - count), @probability).above
 }

@@ -8,8 +8,8 @@ pub const max_scale = 1e290
 // A logarithm of a draw is about -1 / shape, which has to be finite.
 pub const min_shape = 1e-300
 
-// The limit on a shape, a Poisson mean and a number of trials. Up to well past it, an F64 holds
-// every whole number.
+// The limit on a shape, a Poisson mean and a number of trials. It keeps counts well below 2^53,
+// where an F64 starts to skip whole numbers.
 pub const max_count = 1e15
 
 // Names the parameter that was refused, and the range that it has to be in, including both ends.

@@ -59,6 +59,6 @@ pub fn Poisson.mass(self, count: Int) -> F64 {
 
 // The probability of drawing at most this count.
 pub fn Poisson.cumulative(self, count: Int) -> F64 {
-  // That happens exactly when the event after them comes too late.
+  // That happens if event count + 1, whose time has a gamma distribution, comes after the period.
   if count < 0 { 0.0 } else { gamma_tails(F64(count) + 1.0, @mean, 1.0).above }
 }
