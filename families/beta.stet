@@ -19,6 +19,13 @@ pub fn Beta.new(alpha: F64, beta: F64) -> Beta fails InvalidParameter {
   claim succeeds == (1e-300 <= alpha <= 1e15 and 1e-300 <= beta <= 1e15)
   claim if succeeds { alpha.is_finite() and beta.is_finite() }
   claim if succeeds { result.alpha == alpha and result.beta == beta }
+  claim if fails problem {
+    if not (1e-300 <= alpha <= 1e15) {
+      problem.reports("alpha", alpha, 1e-300, 1e15)
+    } else {
+      problem.reports("beta", beta, 1e-300, 1e15)
+    }
+  }
 
   check_range("alpha", alpha, min_shape, max_count)
   check_range("beta", beta, min_shape, max_count)

@@ -19,6 +19,14 @@ pub fn Binomial.new(trials: Int, probability: F64) -> Binomial fails InvalidPara
     result.trials == trials and result.probability == probability
   }
 
+  claim if fails problem {
+    if not (0 <= trials <= 1_000_000_000_000_000) {
+      problem.reports("trials", F64(trials), 0.0, 1e15)
+    } else {
+      problem.reports("probability", probability, 0.0, 1.0)
+    }
+  }
+
   check_range("trials", F64(trials), 0.0, max_count)
   check_range("probability", probability, 0.0, 1.0)
   Binomial { trials, probability, method: Method(F64(trials), rarer_chance(probability)) }

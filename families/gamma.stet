@@ -14,6 +14,13 @@ pub fn Gamma.new(shape: F64, scale: F64) -> Gamma fails InvalidParameter {
   claim succeeds == (1e-300 <= shape <= 1e15 and 1e-290 <= scale <= 1e290)
   claim if succeeds { shape.is_finite() and scale.is_finite() }
   claim if succeeds { result.shape == shape and result.scale == scale }
+  claim if fails problem {
+    if not (1e-300 <= shape <= 1e15) {
+      problem.reports("shape", shape, 1e-300, 1e15)
+    } else {
+      problem.reports("scale", scale, 1e-290, 1e290)
+    }
+  }
 
   check_range("shape", shape, min_shape, max_count)
   check_range("scale", scale, min_scale, max_scale)

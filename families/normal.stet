@@ -18,6 +18,14 @@ pub fn Normal.new(mean: F64, standard_deviation: F64) -> Normal fails InvalidPar
     result.mean == mean and result.standard_deviation == standard_deviation
   }
 
+  claim if fails problem {
+    if not (-1e290 <= mean <= 1e290) {
+      problem.reports("mean", mean, -1e290, 1e290)
+    } else {
+      problem.reports("standard_deviation", standard_deviation, 1e-290, 1e290)
+    }
+  }
+
   check_range("mean", mean, -max_scale, max_scale)
   check_range("standard_deviation", standard_deviation, min_scale, max_scale)
   Normal { mean, standard_deviation }

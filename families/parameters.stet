@@ -19,6 +19,11 @@ InvalidParameter is Shown {
   fn text(self) -> Text { "{@name} must be from {@low} to {@high}, but it is {@value}" }
 }
 
+// Whether this refusal is of that parameter, and gives its value and its range.
+pub spec fn InvalidParameter.reports(self, name: Str, value: F64, low: F64, high: F64) -> Bool {
+  @name == name and identical(@value, value) and @low == low and @high == high
+}
+
 pub fn check_range(name: Str, value: F64, low: F64, high: F64) fails InvalidParameter {
   // The test is written this way around so that a NaN fails it.
   if not (low <= value <= high) { fail InvalidParameter { name, value, low, high } }

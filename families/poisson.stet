@@ -18,6 +18,7 @@ type Method = inversion(F64) | rejection(Hat)
 pub fn Poisson.new(mean: F64) -> Poisson fails InvalidParameter {
   claim succeeds == (0.0 <= mean <= 1e15)
   claim if succeeds { mean.is_finite() and result.mean == mean }
+  claim if fails problem { problem.reports("mean", mean, 0.0, 1e15) }
 
   check_range("mean", mean, 0.0, max_count)
   Poisson {

@@ -11,6 +11,7 @@ test "a rate that isn't finite or in range is refused" {
 test "a refusal says what would be accepted" {
   message = "{InvalidParameter { name: "rate", value: -1.0, low: 1e-290, high: 1e290 }}"
   expect message == "rate must be from 1e-290 to 1e+290, but it is -1"
+  expect Exponential(-1.0) fails problem and "{problem}" == message
 }
 
 test "draws follow the cumulative probabilities" {

@@ -12,6 +12,11 @@ test "a shape or a scale that isn't finite or in range is refused" {
   }
 }
 
+test "if both are invalid, the shape is reported" {
+  expect Gamma(-1.0, -2.0) fails problem
+    and problem == InvalidParameter { name: "shape", value: -1.0, low: 1e-300, high: 1e15 }
+}
+
 fn misfit_of(gamma: Gamma) -> F64 {
   continuous_misfit(
     sample_size,
