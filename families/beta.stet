@@ -47,10 +47,16 @@ pub fn Beta.draw<State: Owned>(
 
 // The same as `draw`, for a generator that changes its own state.
 pub fn Beta.draw_from(self, bits: fn() -> u64) -> Proportion fails TooManyRejections {
+  claim if succeeds { last Beta.try_draw returned some(_) }
+
   first_accepted(() => @try_draw(bits)).clamp(smallest_positive, largest_proportion)
 }
 
 fn Beta.try_draw(self, bits: fn() -> u64) -> F64? {
+  // The attempt is rejected if either of its gamma draws is.
+  claim (result is none)
+    == (StandardGamma.try_draw returned none or StandardGamma.try_logarithm returned none)
+
   if not (@part.can_underflow() or @rest.can_underflow()) {
     return share(try @part.try_draw(bits), try @rest.try_draw(bits))
   }

@@ -1,7 +1,7 @@
 import ../numerics/saddle_point { ln_binomial_term }
 import ../numerics/tails { beta_tails }
 import ../sampling/bits { TooManyRejections, advance, first_accepted }
-import ../sampling/counts { Hat, large_mean, try_inversion }
+import ../sampling/counts { Hat, large_mean, try_inversion, was_accepted }
 import ./parameters { InvalidParameter, check_range, max_count }
 
 // The number of successes in independent trials that each have the same probability.
@@ -53,6 +53,9 @@ pub fn Binomial.draw<State: Owned>(self, edit state: State, next: fn(State) -> (
 // The same as `draw`, for a generator that changes its own state.
 pub fn Binomial.draw_from(self, bits: fn() -> u64) -> Int fails TooManyRejections {
   claim if succeeds { 0 <= result <= @trials }
+  claim if succeeds {
+    was_accepted(if @probability > 0.5 { @trials - result } else { result })
+  }
 
   rarer = first_accepted(() => @try_count_rarer(bits))
   if @probability > 0.5 { @trials - rarer } else { rarer }

@@ -31,6 +31,10 @@ pub fn Exponential.draw<State: Owned>(
 
 // The same as `draw`, for a generator that changes its own state.
 pub fn Exponential.draw_from(self, bits: fn() -> u64) -> Positive fails TooManyRejections {
+  claim if succeeds {
+    last try_exponential returned some(x) and identical(result, x / @rate)
+  }
+
   first_accepted(() => try_exponential(bits)) / @rate
 }
 

@@ -42,6 +42,11 @@ pub fn Gamma.draw<State: Owned>(
 
 // The same as `draw`, for a generator that changes its own state.
 pub fn Gamma.draw_from(self, bits: fn() -> u64) -> Positive fails TooManyRejections {
+  claim if succeeds {
+    last StandardGamma.try_logarithm returned some(_)
+      or (not @standard.can_underflow() and last StandardGamma.try_draw returned some(_))
+  }
+
   x = if @standard.can_underflow() {
     (first_accepted(() => @standard.try_logarithm(bits)) + @scale.ln()).exp()
   } else {

@@ -43,6 +43,10 @@ pub fn Normal.draw<State: Owned>(self, edit state: State, next: fn(State) -> (u6
 
 // The same as `draw`, for a generator that changes its own state.
 pub fn Normal.draw_from(self, bits: fn() -> u64) -> Finite fails TooManyRejections {
+  claim if succeeds {
+    last try_normal returned some(z) and identical(result, @mean + @standard_deviation * z)
+  }
+
   @mean + @standard_deviation * first_accepted(() => try_normal(bits))
 }
 

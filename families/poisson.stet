@@ -1,7 +1,7 @@
 import ../numerics/saddle_point { ln_poisson_term }
 import ../numerics/tails { gamma_tails }
 import ../sampling/bits { TooManyRejections, advance, first_accepted }
-import ../sampling/counts { Hat, large_mean, try_inversion }
+import ../sampling/counts { Hat, large_mean, try_inversion, was_accepted }
 import ./parameters { InvalidParameter, check_range, max_count }
 
 // Up to here an F64 holds every count. Even with the largest mean, the chance of reaching it is far
@@ -45,6 +45,7 @@ pub fn Poisson.draw<State: Owned>(self, edit state: State, next: fn(State) -> (u
 // The same as `draw`, for a generator that changes its own state.
 pub fn Poisson.draw_from(self, bits: fn() -> u64) -> Int fails TooManyRejections {
   claim if succeeds { result >= 0 }
+  claim if succeeds { was_accepted(result) }
 
   first_accepted(() => match @method {
     :inversion(mass_at_zero) =>

@@ -25,6 +25,11 @@ pub fn try_inversion(word: u64, mass_at_zero: F64, last: Int, growth: fn(F64) ->
   none
 }
 
+// Whether the latest attempt by one of the two methods was accepted, and gave this count.
+pub spec fn was_accepted(count: Int) -> Bool {
+  last try_inversion returned some(count) or last Hat.try_draw returned some(count)
+}
+
 // A curve that lies above a distribution's masses. A uniform u from -1/2 to 1/2 becomes the
 // candidate floor(whole + offset + (2a / (1/2 - |u|) + b) * u). The names a and b are Hörmann's.
 pub data Hat {

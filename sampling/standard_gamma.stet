@@ -19,6 +19,8 @@ pub fn StandardGamma.can_underflow(self) -> Bool { @shape < 1.0 }
 
 // Makes one attempt at a draw. If the shape is below 1, this draws with the shape plus 1.
 pub fn StandardGamma.try_draw(self, bits: fn() -> u64) -> F64? {
+  claim if result is not none { try_normal never returned none }
+
   z = try try_normal(bits)
   t = @spread * z
   if t <= -1.0 { return none }
@@ -37,6 +39,8 @@ fn StandardGamma.ln_acceptance(self, t: F64) -> F64 {
 
 // Makes one attempt at the logarithm of a draw, for any shape.
 pub fn StandardGamma.try_logarithm(self, bits: fn() -> u64) -> F64? {
+  claim (result is none) == (StandardGamma.try_draw returned none or try_exponential returned none)
+
   logarithm = (try @try_draw(bits)).ln()
   if @can_underflow() { logarithm - (try try_exponential(bits)) / @shape } else { logarithm }
 }

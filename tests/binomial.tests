@@ -1,7 +1,7 @@
 import distributions { Binomial, InvalidParameter, TooManyRejections }
 import math
 import ./fit { count_misfit, misfit_limit }
-import ./helpers { for_extreme_bits, is_close, not_finite, sample_size, split_mix }
+import ./helpers { Tape, for_extreme_bits, is_close, not_finite, sample_size, split_mix, word_at }
 
 const most_trials = 1_000_000_000_000_000
 
@@ -65,6 +65,14 @@ test "a draw reads fewer than three words on average, however large the mean is"
 
 test "a stuck source fails" {
   expect Binomial(100, 0.5).draw_from(() => 0) fails TooManyRejections {}
+}
+
+test "a word beyond the rounded sum of the masses is rejected, and not made into a count" {
+  binomial = Binomial(12, 0.7)
+  expect binomial.draw_from(() => u64.max_value()) fails TooManyRejections {}
+
+  var tape = Tape.new([u64.max_value(), word_at(0.6)])
+  expect binomial.draw_from(() => tape.next()) == 8
 }
 
 test "the cumulative probability is the sum of the masses" {

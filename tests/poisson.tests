@@ -1,7 +1,7 @@
 import distributions { InvalidParameter, Poisson, TooManyRejections }
 import math
 import ./fit { count_misfit, misfit_limit }
-import ./helpers { for_extreme_bits, is_close, not_finite, sample_size, split_mix }
+import ./helpers { Tape, for_extreme_bits, is_close, not_finite, sample_size, split_mix, word_at }
 
 test "a mean that isn't finite or in range is refused" {
   for mean in not_finite.list() + [-5e-324, 1.1e15] {
@@ -48,6 +48,14 @@ test "a draw reads fewer than three words on average, however large the mean is"
 
 test "a stuck source fails" {
   expect Poisson(100.0).draw_from(() => 0) fails TooManyRejections {}
+}
+
+test "a word beyond the rounded sum of the masses is rejected, and not made into a count" {
+  poisson = Poisson(5.5)
+  expect poisson.draw_from(() => u64.max_value()) fails TooManyRejections {}
+
+  var tape = Tape.new([u64.max_value(), word_at(0.5)])
+  expect poisson.draw_from(() => tape.next()) == 5
 }
 
 test "the cumulative probability is the sum of the masses" {
