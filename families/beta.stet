@@ -40,6 +40,7 @@ pub fn Beta.draw<State: Owned>(
   next: fn(State) -> (u64, State),
 ) -> Proportion fails TooManyRejections {
   claim advance.calls.size <= 1536  // No source can make it read more words.
+  claim advance called              // Even a certain outcome reads a word.
   claim terminates
 
   @draw_from(() => advance(edit state, next))

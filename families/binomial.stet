@@ -45,6 +45,7 @@ pub fn Binomial.draw<State: Owned>(self, edit state: State, next: fn(State) -> (
     fails TooManyRejections {
   claim if succeeds { 0 <= result <= @trials }
   claim advance.calls.size <= 1536  // No source can make it read more words.
+  claim advance called              // Even a certain outcome reads a word.
   claim terminates
 
   @draw_from(() => advance(edit state, next))
