@@ -1,6 +1,8 @@
 import distributions { Exponential, InvalidParameter, TooManyRejections }
 import ./fit { continuous_misfit, misfit_limit }
-import ./helpers { for_extreme_bits, integral, is_close, not_finite, sample_size, split_mix }
+import ./helpers {
+  for_extreme_bits, integral, is_close, mean_words, not_finite, sample_size, split_mix,
+}
 
 test "a rate that isn't finite or in range is refused" {
   for rate in not_finite.list() + [0.0, -1.0, 9e-291, 2e290] {
@@ -45,6 +47,11 @@ test "both ways to pass a generator give the same draws" (seed: u64) {
   }
 
   expect state == other
+}
+
+test "a draw reads fewer than 1.05 words on average" {
+  waits = Exponential(1.0)
+  expect mean_words((edit source) => { _ = waits.draw_from(() => source.next()) }) < 1.05
 }
 
 test "a stuck source fails, and its state shows what was read" {

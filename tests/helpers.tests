@@ -27,6 +27,24 @@ pub fn split_mix(state: u64) -> (u64, u64) {
   (twice ^ (twice >> 31), after)
 }
 
+// The average number of uniform words that a draw reads.
+pub fn mean_words<E>(draw: fn(edit Counted) fails E) -> F64 fails E {
+  draws = 10_000
+  var source = Counted {}
+  for _ in 0..draws { draw(edit source) }
+  F64(source.used) / F64(draws)
+}
+
+// A generator that counts the words that it gives.
+pub type Counted { state: u64 = 1, used: Size = 0 }
+
+pub fn Counted.next(edit self) -> u64 {
+  (word, after) = split_mix(@state)
+  @state = after
+  @used += 1
+  word
+}
+
 // Calls `use` with every sequence of four words from a set that reaches the ends of the uniform
 // numbers and of the ziggurats, with either sign.
 pub fn for_extreme_bits(use: fn(edit Tape)) {

@@ -1,6 +1,6 @@
 import distributions { InvalidParameter, Normal, TooManyRejections }
 import ./fit { continuous_misfit, misfit_limit }
-import ./helpers { for_extreme_bits, integral, is_close, not_finite, sample_size }
+import ./helpers { for_extreme_bits, integral, is_close, mean_words, not_finite, sample_size }
 
 test "a mean or a standard deviation that isn't finite or in range is refused" {
   for mean in not_finite.list() + [-2e290, 2e290] {
@@ -29,6 +29,11 @@ test "extreme bits give finite draws" {
     x = normal.draw_from(() => tape.next()) catch _ { return }
     expect x.is_finite()
   })
+}
+
+test "a draw reads fewer than 1.05 words on average" {
+  normal = Normal(0.0, 1.0)
+  expect mean_words((edit source) => { _ = normal.draw_from(() => source.next()) }) < 1.05
 }
 
 test "a stuck source fails" {
