@@ -1,4 +1,5 @@
 import ../numerics/saddle_point { ln_poisson_term }
+import ../numerics/tails { gamma_tails }
 import ../tests/helpers { word_at }
 
 // Inverts the masses 1/2, 1/4, 1/8 and so on.
@@ -12,6 +13,11 @@ test invert_halves {
   0.51, 2 => some(1)
   0.87, 2 => some(2)
   0.88, 2 => none
+}
+
+// A binomial's tail is lighter than that of a Poisson with the same mean.
+test "inversion stops only where the rest of the tail is below 1e-30" {
+  expect gamma_tails(F64(max_inverted_count + 1), large_mean, 1.0).below < 1e-30
 }
 
 // Returns the u that the hat takes to this distance from its center, by solving a quadratic.
