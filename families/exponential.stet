@@ -1,3 +1,5 @@
+import ../numerics/checked_math { std_math_is_wrong }
+import ../numerics/rounding { quotient_is_ordered }
 import ../sampling/bits { TooManyRejections, advance, first_accepted }
 import ../sampling/ziggurat { try_exponential }
 import ./parameters { InvalidParameter, check_range, max_scale, min_scale }
@@ -5,6 +7,7 @@ import ./supports { Positive }
 
 // The time until the next of a stream of independent events. Its mean is 1 / rate.
 pub type Exponential { pub readonly rate: F64 }
+  claim min_scale <= @rate <= max_scale
 
 // The rate is from 1e-290 to 1e290.
 pub fn Exponential.new(rate: F64) -> Exponential fails InvalidParameter {
@@ -26,6 +29,7 @@ pub fn Exponential.draw<State: Owned>(
   claim advance.calls.size <= 1536  // No source can make it read more words.
   claim advance called              // Even a certain outcome reads a word.
   claim terminates
+  claim never panics except [std_math_is_wrong]
 
   @draw_from(() => advance(edit state, next))
 }
@@ -36,7 +40,10 @@ pub fn Exponential.draw_from(self, bits: fn() -> u64) -> Positive fails TooManyR
     last try_exponential returned some(x) and identical(result, x / @rate)
   }
 
-  first_accepted(() => try_exponential(bits)) / @rate
+  standard = first_accepted(() => try_exponential(bits))
+  proof quotient_is_ordered(standard, @rate, 45.0, min_scale)
+  proof quotient_is_ordered(1e-18, max_scale, standard, @rate)
+  standard / @rate
 }
 
 pub fn Exponential.density(self, x: F64) -> F64 {

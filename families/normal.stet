@@ -1,4 +1,6 @@
 import math { tau }
+import ../numerics/checked_math { std_math_is_wrong }
+import ../numerics/rounding { product_is_bounded, sum_is_ordered }
 import ../sampling/bits { TooManyRejections, advance, first_accepted }
 import ../sampling/ziggurat { try_normal }
 import ./parameters { InvalidParameter, check_range, max_scale, min_scale }
@@ -9,6 +11,7 @@ const root_half = 0.5.sqrt()
 
 // The bell curve.
 pub type Normal { pub readonly mean: F64, pub readonly standard_deviation: F64 }
+  claim -max_scale <= @mean <= max_scale and min_scale <= @standard_deviation <= max_scale
 
 // The mean is from -1e290 to 1e290, and the standard deviation is from 1e-290 to 1e290.
 pub fn Normal.new(mean: F64, standard_deviation: F64) -> Normal fails InvalidParameter {
@@ -38,6 +41,7 @@ pub fn Normal.draw<State: Owned>(self, edit state: State, next: fn(State) -> (u6
   claim advance.calls.size <= 1536  // No source can make it read more words.
   claim advance called              // Even a certain outcome reads a word.
   claim terminates
+  claim never panics except [std_math_is_wrong]
 
   @draw_from(() => advance(edit state, next))
 }
@@ -48,7 +52,12 @@ pub fn Normal.draw_from(self, bits: fn() -> u64) -> Finite fails TooManyRejectio
     last try_normal returned some(z) and identical(result, @mean + @standard_deviation * z)
   }
 
-  @mean + @standard_deviation * first_accepted(() => try_normal(bits))
+  standard = first_accepted(() => try_normal(bits))
+  offset = @standard_deviation * standard
+  proof product_is_bounded(@standard_deviation, standard, max_scale, 14.0)
+  proof sum_is_ordered(@mean, offset, max_scale, 1e292)
+  proof sum_is_ordered(-max_scale, -1e292, @mean, offset)
+  @mean + offset
 }
 
 pub fn Normal.density(self, x: F64) -> F64 {

@@ -1,5 +1,5 @@
-// The values that the continuous distributions can draw. The parameters' ranges keep draws inside
-// these, but the prover can't follow logarithms, so each draw is also checked as it's returned.
+// The values that the continuous distributions can draw. A draw outside its type would panic, so
+// a claim that a draw never panics also proves that it's inside the support.
 
 pub type Finite = F64 where it.is_finite()
 pub type Positive = F64 where 0.0 < it <= F64.max_value()

@@ -3,6 +3,7 @@
 // A falling density is covered by 256 stacked layers of equal area. An attempt picks a layer and a
 // point in it, and is accepted if the point is under the density. Nearly always the layer above
 // already shows that it is, so that one word and one multiplication are enough.
+import ../numerics/checked_math { ln_of_uniform }
 import ./bits { uniform }
 
 const layers = 256
@@ -11,6 +12,7 @@ const layers = 256
 // rectangle out to edges[1], and then an exponential curve that covers the density's tail. Its own
 // edge is that of a rectangle with the same area.
 data Ziggurat { edges: [F64; layers + 1], heights: [F64; layers + 1] }
+  where every layer in 0..layers { 0.05 <= edges[layer] <= 9.0 }
 
 // Stacks layers under a density whose peak is 1. The tail's curve falls at tail_rate. There is just
 // one tail_start for which the last layer ends at the peak, and the tests check that it's this one.
@@ -35,6 +37,12 @@ fn Ziggurat.new(
   Ziggurat { edges, heights }
 }
 
+inline fn Ziggurat.point_in(self, layer: u8, word: u64) -> F64 {
+  claim 1e-18 <= result <= 9.0
+
+  uniform(word) * @edges[layer]
+}
+
 fn Ziggurat.height_in(self, layer: u8, word: u64) -> F64 {
   bottom = @heights[layer]
   bottom + uniform(word) * (@heights[Int(layer) + 1] - bottom)
@@ -43,15 +51,23 @@ fn Ziggurat.height_in(self, layer: u8, word: u64) -> F64 {
 const exponential_tail_start = 7.69711747013105
 const exponential = Ziggurat.new(exponential_tail_start, 1.0, x => (-x).exp(), y => -y.ln())
 
-// Makes one attempt at a standard exponential draw, which is between 1e-18 and 45.
+fn exponential_tail(word: u64) -> F64 {
+  claim 7.0 <= result <= 45.0
+
+  exponential_tail_start - ln_of_uniform(uniform(word))
+}
+
+// Makes one attempt at a standard exponential draw.
 pub inline fn try_exponential(bits: fn() -> u64) -> F64? {
+  claim if result is some(x) { 1e-18 <= x <= 45.0 }
+
   // The layer and the point come from different bits of the word, so that they are independent.
   word = bits()
   layer = u8.wrap(word)
-  x = uniform(word) * exponential.edges[layer]
+  x = exponential.point_in(layer, word)
   if x < exponential.edges[Int(layer) + 1] { return x }
 
-  if layer == 0 { return exponential_tail_start - uniform(bits()).ln() }
+  if layer == 0 { return exponential_tail(bits()) }
   if exponential.height_in(layer, bits()) < (-x).exp() { x } else { none }
 }
 
@@ -62,23 +78,38 @@ const normal = Ziggurat.new(normal_tail_start, normal_tail_start, bell, y => (-2
 
 fn bell(x: F64) -> F64 { (-0.5 * x * x).exp() }
 
+// How far a point of the tail's curve is beyond the start of the tail.
+fn normal_excess(word: u64) -> F64 {
+  claim 0.0 <= normal_tail_start + result <= 14.0
+
+  -ln_of_uniform(uniform(word)) / normal_tail_start
+}
+
+// Bit 8 is the sign, since neither the layer nor the point uses it.
+inline fn with_sign(x: F64, word: u64) -> F64 {
+  claim if 0.0 <= x <= 14.0 { -14.0 <= result <= 14.0 }
+
+  x.copysign(F64.from_bits((word & 0x100) << 55))
+}
+
 // Makes one attempt at a standard normal draw, which is between -13 and 13.
 pub inline fn try_normal(bits: fn() -> u64) -> F64? {
-  // Bit 8 is the sign, since neither the layer nor the point uses it.
+  // This is looser than 13, since the proof doesn't follow which points of the tail are rejected.
+  claim if result is some(z) { -14.0 <= z <= 14.0 }
+
   word = bits()
   layer = u8.wrap(word)
-  sign = F64.from_bits((word & 0x100) << 55)
-  x = uniform(word) * normal.edges[layer]
-  if x < normal.edges[Int(layer) + 1] { return x.copysign(sign) }
+  x = normal.point_in(layer, word)
+  if x < normal.edges[Int(layer) + 1] { return with_sign(x, word) }
 
   if layer == 0 {
-    excess = -uniform(bits()).ln() / normal_tail_start
+    excess = normal_excess(bits())
     return if uniform(bits()) < bell(excess) {
-      (normal_tail_start + excess).copysign(sign)
+      with_sign(normal_tail_start + excess, word)
     } else {
       none
     }
   }
 
-  if normal.height_in(layer, bits()) < bell(x) { x.copysign(sign) } else { none }
+  if normal.height_in(layer, bits()) < bell(x) { with_sign(x, word) } else { none }
 }
