@@ -1,3 +1,5 @@
+import ../numerics/checked_math { finite_exp, ln_of_scale, std_math_is_wrong }
+import ../numerics/rounding { product_is_bounded, sum_is_ordered }
 import ../numerics/saddle_point { ln_poisson_term }
 import ../numerics/tails { gamma_tails }
 import ../sampling/bits { TooManyRejections, advance, first_accepted }
@@ -7,6 +9,7 @@ import ./supports { Positive, smallest_positive }
 
 // A skewed distribution of positive numbers. Its mean is shape * scale.
 pub type Gamma { pub readonly shape: F64, pub readonly scale: F64, standard: StandardGamma }
+  claim min_scale <= @scale <= max_scale
 
 // The shape is from 1e-300 to 1e15, and the scale is from 1e-290 to 1e290. If you have a rate, the
 // scale is 1 / rate.
@@ -37,6 +40,7 @@ pub fn Gamma.draw<State: Owned>(
   claim advance.calls.size <= 1536  // No source can make it read more words.
   claim advance called              // Even a certain outcome reads a word.
   claim terminates
+  claim never panics except [std_math_is_wrong]
 
   @draw_from(() => advance(edit state, next))
 }
@@ -49,9 +53,14 @@ pub fn Gamma.draw_from(self, bits: fn() -> u64) -> Positive fails TooManyRejecti
   }
 
   x = if @standard.can_underflow() {
-    (first_accepted(() => @standard.try_logarithm(bits)) + @scale.ln()).exp()
+    logarithm = first_accepted(() => @standard.try_logarithm(bits))
+    ln_scale = ln_of_scale(@scale)
+    proof sum_is_ordered(logarithm, ln_scale, 41.0, 668.0)
+    finite_exp(logarithm + ln_scale)
   } else {
-    first_accepted(() => @standard.try_draw(bits)) * @scale
+    unscaled = first_accepted(() => @standard.try_draw(bits))
+    proof product_is_bounded(unscaled, @scale, 5e17, max_scale)
+    unscaled * @scale
   }
 
   max(x, smallest_positive)

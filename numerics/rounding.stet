@@ -10,6 +10,14 @@ pub proof fn sum_is_ordered(a: F64, b: F64, larger_a: F64, larger_b: F64) {
   prove a + b <= larger_a + b
 }
 
+pub proof fn difference_is_ordered(a: F64, b: F64, larger_a: F64, smaller_b: F64) {
+  require a.is_finite(), b.is_finite(), larger_a.is_finite(), smaller_b.is_finite()
+  require a <= larger_a, smaller_b <= b
+  claim a - b <= larger_a - smaller_b
+
+  prove a - b <= larger_a - b
+}
+
 pub proof fn product_is_bounded(a: F64, b: F64, most_a: F64, most_b: F64) {
   require most_a.is_finite(), most_b.is_finite()
   require 0.0 <= a <= most_a, -most_b <= b <= most_b
