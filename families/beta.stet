@@ -1,3 +1,4 @@
+import ../numerics/checked_math { finite_exp, std_math_is_wrong }
 import ../numerics/saddle_point { ln_binomial_term }
 import ../numerics/tails { beta_tails }
 import ../sampling/bits { TooManyRejections, advance, first_accepted }
@@ -42,6 +43,7 @@ pub fn Beta.draw<State: Owned>(
   claim advance.calls.size <= 1536  // No source can make it read more words.
   claim advance called              // Even a certain outcome reads a word.
   claim terminates
+  claim never panics except [std_math_is_wrong]
 
   @draw_from(() => advance(edit state, next))
 }
@@ -57,18 +59,30 @@ fn Beta.try_draw(self, bits: fn() -> u64) -> F64? {
   // The attempt is rejected if either of its gamma draws is.
   claim (result is none)
     == (StandardGamma.try_draw returned none or StandardGamma.try_logarithm returned none)
+  claim if result is some(x) { not x.is_nan() }
 
   if not (@part.can_underflow() or @rest.can_underflow()) {
     return share(try @part.try_draw(bits), try @rest.try_draw(bits))
   }
 
-  // Both draws are divided by the larger, so they can't both underflow.
-  ln_odds = (try @part.try_logarithm(bits)) - (try @rest.try_logarithm(bits))
-  if ln_odds < 0.0 { share(ln_odds.exp(), 1.0) } else { share(1.0, (-ln_odds).exp()) }
+  share_from_logarithms(try @part.try_logarithm(bits), try @rest.try_logarithm(bits))
+}
+
+// Both draws are divided by the larger, so they can't both underflow.
+inline fn share_from_logarithms(ln_part: F64, ln_rest: F64) -> F64 {
+  proved require -1e302 <= ln_part <= 41.0 and -1e302 <= ln_rest <= 41.0
+  claim not result.is_nan()
+
+  ln_odds = ln_part - ln_rest
+  prove not ln_odds.is_nan()
+  if ln_odds < 0.0 { share(finite_exp(ln_odds), 1.0) } else { share(1.0, finite_exp(-ln_odds)) }
 }
 
 // Returns part / (part + rest). Finding the smaller share first keeps the last bit right near 1.
 fn share(part: F64, rest: F64) -> F64 {
+  proved require 0.0 <= part <= 1e308 and 0.0 <= rest <= 1e308 and (part > 0.0 or rest > 0.0)
+  claim not result.is_nan()
+
   smaller = min(part, rest) / (part + rest)
   if part < rest { smaller } else { 1.0 - smaller }
 }

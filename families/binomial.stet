@@ -47,6 +47,7 @@ pub fn Binomial.draw<State: Owned>(self, edit state: State, next: fn(State) -> (
   claim advance.calls.size <= 1536  // No source can make it read more words.
   claim advance called              // Even a certain outcome reads a word.
   claim terminates
+  claim never panics
 
   @draw_from(() => advance(edit state, next))
 }
