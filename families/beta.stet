@@ -16,7 +16,7 @@ pub type Beta {
 }
 
 // Both shapes are from 1e-300 to 1e15.
-pub fn Beta.new(alpha: F64, beta: F64) -> Beta fails InvalidParameter {
+pub fn Beta.new(alpha: F64, beta: F64) -> Beta fails InvalidParameter uses nothing {
   claim succeeds == (1e-300 <= alpha <= 1e15 and 1e-300 <= beta <= 1e15)
   claim if succeeds { alpha.is_finite() and beta.is_finite() }
   claim if succeeds { result.alpha == alpha and result.beta == beta }
@@ -39,7 +39,7 @@ pub fn Beta.draw<State: Owned>(
   self,
   edit state: State,
   next: fn(State) -> (u64, State),
-) -> Proportion fails TooManyRejections {
+) -> Proportion fails TooManyRejections uses nothing {
   claim advance.calls.size <= 1536  // No source can make it read more words.
   claim advance called              // Even a certain outcome reads a word.
   claim terminates
@@ -49,7 +49,7 @@ pub fn Beta.draw<State: Owned>(
 }
 
 // The same as `draw`, for a generator that changes its own state.
-pub fn Beta.draw_from(self, bits: fn() -> u64) -> Proportion fails TooManyRejections {
+pub fn Beta.draw_from(self, bits: fn() -> u64) -> Proportion fails TooManyRejections uses nothing {
   claim if succeeds { last Beta.try_draw returned some(_) }
 
   first_accepted(() => @try_draw(bits)).clamp(smallest_positive, largest_proportion)

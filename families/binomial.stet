@@ -12,7 +12,7 @@ pub type Binomial { pub readonly trials: Int, pub readonly probability: F64, met
 type Method = inversion(F64) | rejection(Hat)
 
 // There are from 0 to 1e15 trials, and the probability is from 0 to 1.
-pub fn Binomial.new(trials: Int, probability: F64) -> Binomial fails InvalidParameter {
+pub fn Binomial.new(trials: Int, probability: F64) -> Binomial fails InvalidParameter uses nothing {
   claim succeeds == (0 <= trials <= 1_000_000_000_000_000 and 0.0 <= probability <= 1.0)
   claim if succeeds { probability.is_finite() }
   claim if succeeds {
@@ -42,7 +42,7 @@ fn Method.new(trials: F64, chance: F64) -> Method {
 // Draws a count. `next` returns 64 random bits and the next state, and `state` is left after the
 // last word that was read, even if the draw fails.
 pub fn Binomial.draw<State: Owned>(self, edit state: State, next: fn(State) -> (u64, State)) -> Int
-    fails TooManyRejections {
+    fails TooManyRejections uses nothing {
   claim if succeeds { 0 <= result <= @trials }
   claim advance.calls.size <= 1536  // No source can make it read more words.
   claim advance called              // Even a certain outcome reads a word.
@@ -53,7 +53,7 @@ pub fn Binomial.draw<State: Owned>(self, edit state: State, next: fn(State) -> (
 }
 
 // The same as `draw`, for a generator that changes its own state.
-pub fn Binomial.draw_from(self, bits: fn() -> u64) -> Int fails TooManyRejections {
+pub fn Binomial.draw_from(self, bits: fn() -> u64) -> Int fails TooManyRejections uses nothing {
   claim if succeeds { 0 <= result <= @trials }
   claim if succeeds {
     was_accepted(if @probability > 0.5 { @trials - result } else { result })

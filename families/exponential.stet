@@ -10,7 +10,7 @@ pub type Exponential { pub readonly rate: F64 }
   claim min_scale <= @rate <= max_scale
 
 // The rate is from 1e-290 to 1e290.
-pub fn Exponential.new(rate: F64) -> Exponential fails InvalidParameter {
+pub fn Exponential.new(rate: F64) -> Exponential fails InvalidParameter uses nothing {
   claim succeeds == (1e-290 <= rate <= 1e290)
   claim if succeeds { rate.is_finite() and result.rate == rate }
   claim if fails problem { problem.reports("rate", rate, 1e-290, 1e290) }
@@ -25,7 +25,7 @@ pub fn Exponential.draw<State: Owned>(
   self,
   edit state: State,
   next: fn(State) -> (u64, State),
-) -> Positive fails TooManyRejections {
+) -> Positive fails TooManyRejections uses nothing {
   claim advance.calls.size <= 1536  // No source can make it read more words.
   claim advance called              // Even a certain outcome reads a word.
   claim terminates
@@ -35,7 +35,8 @@ pub fn Exponential.draw<State: Owned>(
 }
 
 // The same as `draw`, for a generator that changes its own state.
-pub fn Exponential.draw_from(self, bits: fn() -> u64) -> Positive fails TooManyRejections {
+pub fn Exponential.draw_from(self, bits: fn() -> u64) -> Positive fails TooManyRejections
+    uses nothing {
   claim if succeeds {
     last try_exponential returned some(x) and identical(result, x / @rate)
   }

@@ -13,7 +13,7 @@ pub type Gamma { pub readonly shape: F64, pub readonly scale: F64, standard: Sta
 
 // The shape is from 1e-300 to 1e15, and the scale is from 1e-290 to 1e290. If you have a rate, the
 // scale is 1 / rate.
-pub fn Gamma.new(shape: F64, scale: F64) -> Gamma fails InvalidParameter {
+pub fn Gamma.new(shape: F64, scale: F64) -> Gamma fails InvalidParameter uses nothing {
   claim succeeds == (1e-300 <= shape <= 1e15 and 1e-290 <= scale <= 1e290)
   claim if succeeds { shape.is_finite() and scale.is_finite() }
   claim if succeeds { result.shape == shape and result.scale == scale }
@@ -36,7 +36,7 @@ pub fn Gamma.draw<State: Owned>(
   self,
   edit state: State,
   next: fn(State) -> (u64, State),
-) -> Positive fails TooManyRejections {
+) -> Positive fails TooManyRejections uses nothing {
   claim advance.calls.size <= 1536  // No source can make it read more words.
   claim advance called              // Even a certain outcome reads a word.
   claim terminates
@@ -46,7 +46,7 @@ pub fn Gamma.draw<State: Owned>(
 }
 
 // The same as `draw`, for a generator that changes its own state.
-pub fn Gamma.draw_from(self, bits: fn() -> u64) -> Positive fails TooManyRejections {
+pub fn Gamma.draw_from(self, bits: fn() -> u64) -> Positive fails TooManyRejections uses nothing {
   claim if succeeds {
     last StandardGamma.try_logarithm returned some(_)
       or (not @standard.can_underflow() and last StandardGamma.try_draw returned some(_))

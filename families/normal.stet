@@ -14,7 +14,8 @@ pub type Normal { pub readonly mean: F64, pub readonly standard_deviation: F64 }
   claim -max_scale <= @mean <= max_scale and min_scale <= @standard_deviation <= max_scale
 
 // The mean is from -1e290 to 1e290, and the standard deviation is from 1e-290 to 1e290.
-pub fn Normal.new(mean: F64, standard_deviation: F64) -> Normal fails InvalidParameter {
+pub fn Normal.new(mean: F64, standard_deviation: F64) -> Normal fails InvalidParameter
+    uses nothing {
   claim succeeds == (-1e290 <= mean <= 1e290 and 1e-290 <= standard_deviation <= 1e290)
   claim if succeeds { mean.is_finite() and standard_deviation.is_finite() }
   claim if succeeds {
@@ -37,7 +38,7 @@ pub fn Normal.new(mean: F64, standard_deviation: F64) -> Normal fails InvalidPar
 // Draws a number. `next` returns 64 random bits and the next state, and `state` is left after the
 // last word that was read, even if the draw fails.
 pub fn Normal.draw<State: Owned>(self, edit state: State, next: fn(State) -> (u64, State)) -> Finite
-    fails TooManyRejections {
+    fails TooManyRejections uses nothing {
   claim advance.calls.size <= 1536  // No source can make it read more words.
   claim advance called              // Even a certain outcome reads a word.
   claim terminates
@@ -47,7 +48,7 @@ pub fn Normal.draw<State: Owned>(self, edit state: State, next: fn(State) -> (u6
 }
 
 // The same as `draw`, for a generator that changes its own state.
-pub fn Normal.draw_from(self, bits: fn() -> u64) -> Finite fails TooManyRejections {
+pub fn Normal.draw_from(self, bits: fn() -> u64) -> Finite fails TooManyRejections uses nothing {
   claim if succeeds {
     last try_normal returned some(z) and identical(result, @mean + @standard_deviation * z)
   }

@@ -15,7 +15,7 @@ pub type Poisson { pub readonly mean: F64, method: Method }
 type Method = inversion(F64) | rejection(Hat)
 
 // The mean is from 0 to 1e15.
-pub fn Poisson.new(mean: F64) -> Poisson fails InvalidParameter {
+pub fn Poisson.new(mean: F64) -> Poisson fails InvalidParameter uses nothing {
   claim succeeds == (0.0 <= mean <= 1e15)
   claim if succeeds { mean.is_finite() and result.mean == mean }
   claim if fails problem { problem.reports("mean", mean, 0.0, 1e15) }
@@ -34,7 +34,7 @@ pub fn Poisson.new(mean: F64) -> Poisson fails InvalidParameter {
 // Draws a count. `next` returns 64 random bits and the next state, and `state` is left after the
 // last word that was read, even if the draw fails.
 pub fn Poisson.draw<State: Owned>(self, edit state: State, next: fn(State) -> (u64, State)) -> Int
-    fails TooManyRejections {
+    fails TooManyRejections uses nothing {
   claim if succeeds { result >= 0 }
   claim advance.calls.size <= 1536  // No source can make it read more words.
   claim advance called              // Even a certain outcome reads a word.
@@ -45,7 +45,7 @@ pub fn Poisson.draw<State: Owned>(self, edit state: State, next: fn(State) -> (u
 }
 
 // The same as `draw`, for a generator that changes its own state.
-pub fn Poisson.draw_from(self, bits: fn() -> u64) -> Int fails TooManyRejections {
+pub fn Poisson.draw_from(self, bits: fn() -> u64) -> Int fails TooManyRejections uses nothing {
   claim if succeeds { result >= 0 }
   claim if succeeds { was_accepted(result) }
 

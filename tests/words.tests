@@ -79,3 +79,10 @@ test "a certain outcome reads exactly one word" (word: u64) {
   expect Binomial(7, 0.0).draw(edit used, n => (word, n + 1)) == 0 and used == 3
   expect Binomial(7, 1.0).draw(edit used, n => (word, n + 1)) == 7 and used == 4
 }
+
+test "the caller's own generator may use a port" {
+  method = each(Method.all)
+  expect method.draw_from(
+    () => Random.bytes(8).le64(0) else panic("eight bytes are a word")
+  ) succeeds
+}
