@@ -1,4 +1,5 @@
 import ../numerics/checked_math { finite_exp, std_math_is_wrong }
+import ../numerics/convergence { did_not_converge }
 import ../numerics/saddle_point { ln_binomial_term }
 import ../numerics/tails { beta_tails }
 import ../sampling/bits { TooManyRejections, advance, first_accepted }
@@ -90,6 +91,9 @@ fn share(part: F64, rest: F64) -> F64 {
 // This is infinite at 0 if alpha is below 1, and at 1 if beta is. It can overflow to infinity just
 // above 0.
 pub fn Beta.density(self, x: F64) -> F64 {
+  claim terminates
+  claim never panics
+
   if x.is_nan() { return x }
   if x < 0.0 or x > 1.0 { return 0.0 }
   if x == 0.0 { return 0.0.pow(@alpha - 1.0) * @beta }
@@ -102,6 +106,9 @@ pub fn Beta.density(self, x: F64) -> F64 {
 
 // The probability of a draw that is at most x.
 pub fn Beta.cumulative(self, x: F64) -> F64 {
+  claim terminates
+  claim never panics except [did_not_converge]
+
   if x.is_nan() { return x }
   if x <= 0.0 { return 0.0 }
   if x >= 1.0 { return 1.0 }

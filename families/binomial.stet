@@ -1,3 +1,4 @@
+import ../numerics/convergence { did_not_converge }
 import ../numerics/saddle_point { ln_binomial_term }
 import ../numerics/tails { beta_tails }
 import ../sampling/bits { TooManyRejections, advance, first_accepted }
@@ -78,12 +79,18 @@ fn Binomial.try_count_rarer(self, bits: fn() -> u64) -> Int? {
 
 // The probability of drawing exactly this count.
 pub fn Binomial.mass(self, count: Int) -> F64 {
+  claim terminates
+  claim never panics
+
   if count < 0 or count > @trials { return 0.0 }
   ln_binomial_term(F64(count), F64(@trials - count), @probability).exp()
 }
 
 // The probability of drawing at most this count.
 pub fn Binomial.cumulative(self, count: Int) -> F64 {
+  claim terminates
+  claim never panics except [did_not_converge]
+
   if count < 0 { return 0.0 }
   if count >= @trials { return 1.0 }
 

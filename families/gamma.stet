@@ -1,4 +1,5 @@
 import ../numerics/checked_math { finite_exp, ln_of_scale, std_math_is_wrong }
+import ../numerics/convergence { did_not_converge }
 import ../numerics/rounding { product_is_bounded, sum_is_ordered }
 import ../numerics/saddle_point { ln_poisson_term }
 import ../numerics/tails { gamma_tails }
@@ -68,6 +69,9 @@ pub fn Gamma.draw_from(self, bits: fn() -> u64) -> Positive fails TooManyRejecti
 
 // With a shape below 1, this is infinite at 0, and can overflow to infinity just above it.
 pub fn Gamma.density(self, x: F64) -> F64 {
+  claim terminates
+  claim never panics
+
   if x.is_nan() { return x }
   if x < 0.0 or x == F64.infinity() { return 0.0 }
   if x == 0.0 { return 0.0.pow(@shape - 1.0) / @scale }
@@ -76,6 +80,9 @@ pub fn Gamma.density(self, x: F64) -> F64 {
 
 // The probability of a draw that is at most x.
 pub fn Gamma.cumulative(self, x: F64) -> F64 {
+  claim terminates
+  claim never panics except [did_not_converge]
+
   if x.is_nan() { return x }
   if x <= 0.0 { return 0.0 }
   if x == F64.infinity() { return 1.0 }

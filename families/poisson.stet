@@ -1,3 +1,4 @@
+import ../numerics/convergence { did_not_converge }
 import ../numerics/saddle_point { ln_poisson_term }
 import ../numerics/tails { gamma_tails }
 import ../sampling/bits { TooManyRejections, advance, first_accepted }
@@ -58,11 +59,17 @@ pub fn Poisson.draw_from(self, bits: fn() -> u64) -> Int fails TooManyRejections
 
 // The probability of drawing exactly this count.
 pub fn Poisson.mass(self, count: Int) -> F64 {
+  claim terminates
+  claim never panics
+
   if count < 0 { 0.0 } else { ln_poisson_term(F64(count), @mean, 1.0).exp() }
 }
 
 // The probability of drawing at most this count.
 pub fn Poisson.cumulative(self, count: Int) -> F64 {
+  claim terminates
+  claim never panics except [did_not_converge]
+
   // That happens if event count + 1, whose time has a gamma distribution, comes after the period.
   if count < 0 { 0.0 } else { gamma_tails(F64(count) + 1.0, @mean, 1.0).above }
 }

@@ -4,6 +4,8 @@ import math { pi }
 // The slowest series or fraction in this package needs fewer than 300 terms.
 pub const max_terms = 1000
 
+pub fn did_not_converge(what: Str) -> never { panic("{what} didn't converge") }
+
 // A term that is this small a part of its sum no longer changes it.
 pub const negligible = F64.epsilon() / 8.0
 
@@ -25,7 +27,7 @@ pub fn continued_fraction(first: F64, term: fn(F64) -> (F64, F64)) -> F64 {
     value += difference
   }
 
-  panic("a continued fraction didn't converge")
+  did_not_converge("a continued fraction")
 }
 
 // An integrand is followed until its logarithm has fallen by about this much.

@@ -1,7 +1,7 @@
 // The regularized incomplete gamma and beta functions, which give four of the distributions their
 // cumulative probabilities. Each works out the tail that lies away from the peak, so that a tiny
 // probability keeps its digits.
-import ./convergence { continued_fraction, max_terms, negligible, tail_integral }
+import ./convergence { continued_fraction, did_not_converge, max_terms, negligible, tail_integral }
 import ./saddle_point { binomial_gap, ln_bend, ln_binomial_term, ln_poisson_term, poisson_gap }
 
 // Near the peak, the series and fractions need more terms as a shape grows. From here on the
@@ -52,7 +52,7 @@ fn gamma_series(shape: F64, z: F64) -> F64 {
     if term <= negligible * total { return total }
   }
 
-  panic("the gamma series didn't converge")
+  did_not_converge("the gamma series")
 }
 
 // The tails of a beta distribution with the shapes a and b, at an x from 0 to 1.
