@@ -298,3 +298,172 @@ binomial 367653990212277 0.8965830031457377 329632327598397 2.1184694993135175e-
 binomial 441923569019967 0.9999999999745616 441923569008720 0.0037572886241354956 0.4818518109862798
 binomial 761847326955389 3.1219988365145924e-07 237472454 1.3844398784469282e-134 8.738530759918195e-132
 binomial 9417 0.999991136358384 9417 0.9199193433818774 1.0
+normal -1e+290 1e-290 -1e+290 3.989422804014327e+289 0.5
+normal 0.0 1e-290 -3.7000000000000003e-289 2.1200065515245386e-08 5.7255712225243954e-300
+normal 0.0 1e-290 0.0 3.989422804014327e+289 0.5
+normal 0.0 1e-290 3.0000000000000005e-290 4.431848411938003e+287 0.9986501019683699
+exponential 1e-290 0 5e-324 1e-290 0.0
+exponential 1e-290 0 9.999999999999999e+289 3.678794411714424e-291 0.6321205588285577
+exponential 1e-290 0 1e+293 0.0 1.0
+gamma 1e-300 1e-290 5e-324 2.0240225330731062e+23 1.0
+gamma 1e-300 1e-290 1e-290 3.678794411714423e-11 1.0
+gamma 0.01 1e-290 1e-292 9.508857180865052e+289 0.9603474235215091
+gamma 0.01 1e-290 1.31e-290 2.0770498282539146e+287 0.9986498920652186
+gamma 1.0 1e-290 5e-324 9.999999999999999e+289 4.940656458412465e-34
+gamma 1.0 1e-290 1e-290 3.678794411714423e+289 0.6321205588285577
+gamma 1.0 1e-290 5e-290 6.737946999085469e+287 0.9932620530009145
+gamma 500.0 1e-290 5e-324 0.0 0.0
+gamma 500.0 1e-290 5e-288 1.783826786951178e+288 0.50594714617076
+gamma 500.0 1e-290 5.680820393249938e-288 2.2324657740285686e+286 0.99831230690808
+gamma 1000000000000000.0 1e-290 5e-324 0.0 0.0
+gamma 1000000000000000.0 1e-290 1.0000000000000001e-275 1.26156626101008e+282 0.5000000045236429
+gamma 1000000000000000.0 1e-290 1.0000000948683307e-275 1.401473673482373e+280 0.9986501017159285
+normal -1e+290 1e+290 -3.8000000000000003e+291 0.0 5.725571222524357e-300
+normal 0.0 1e+290 -3.7000000000000003e+291 0.0 5.7255712225243934e-300
+normal -1e+290 1e+290 -1e+290 3.989422804014326e-291 0.5
+normal 0.0 1e+290 0.0 3.989422804014326e-291 0.5
+normal -1e+290 1e+290 1.9999999999999998e+290 4.4318484119380113e-293 0.9986501019683699
+normal 0.0 1e+290 3e+290 4.431848411938009e-293 0.9986501019683699
+exponential 1e+290 0 5e-324 1e+290 4.940656458412466e-34
+exponential 1e+290 0 9.999999999999999e-291 3.6787944117144234e+289 0.6321205588285577
+exponential 1e+290 0 9.999999999999999e-288 5.075958897549776e-145 1.0
+gamma 1e-300 1e+290 5e-324 2.0240225330731062e+23 1.0
+gamma 1e-300 1e+290 1e-10 9.999999999999999e-291 1.0
+gamma 1e-300 1e+290 1e+290 0.0 1.0
+gamma 0.01 1e+290 1.0000000000000001e+288 9.50885718086505e-291 0.9603474235215091
+gamma 0.01 1e+290 1.31e+290 2.0770498282539148e-293 0.9986498920652186
+gamma 1.0 1e+290 5e-324 9.999999999999999e-291 0.0
+gamma 1.0 1e+290 1e+290 3.678794411714423e-291 0.6321205588285577
+gamma 1.0 1e+290 5.0000000000000005e+290 6.737946999085465e-293 0.9932620530009145
+gamma 500.0 1e+290 5e-324 0.0 0.0
+gamma 500.0 1e+290 5.0000000000000005e+292 1.7838267869511777e-292 0.5059471461707608
+gamma 500.0 1e+290 5.680820393249938e+292 2.2324657740285643e-294 0.9983123069080801
+gamma 1000000000000000.0 1e+290 5e-324 0.0 0.0
+gamma 1000000000000000.0 1e+290 1.0000000000000001e+305 1.2615662610100797e-298 0.5000000051189986
+gamma 1000000000000000.0 1e+290 1.0000000948683308e+305 1.4014736675659701e-300 0.998650101722165
+beta 1e-300 1e-300 5e-324 1.0120112665365531e+23 0.5
+beta 1e-300 1e-300 0.5 2e-300 0.5
+beta 1e-300 1e-300 0.9999999999999999 4.503599627370497e-285 0.5
+beta 1e-300 0.01 5e-324 2.0240225330731062e+23 1.0
+beta 1e-300 0.01 1e-298 0.010000000000000002 1.0
+beta 1e-300 0.01 0.9999999999999999 6.237978484451707e-285 1.0
+beta 1e-300 1.0 5e-324 2.0240225330731062e+23 1.0
+beta 1e-300 1.0 1e-300 1.0 1.0
+beta 1e-300 1.0 0.9999999999999999 1.0000000000000002e-300 1.0
+beta 1e-300 500.0 5e-324 2.0240225330731062e+23 1.0
+beta 1e-300 500.0 2.0000000000000002e-303 499.99999999999994 1.0
+beta 1e-300 500.0 0.9999999999999999 0.0 1.0
+beta 1e-300 1000000000000000.0 5e-324 2.0240225330731062e+23 1.0
+beta 1e-300 1000000000000000.0 1e-315 1000000001518316.2 1.0
+beta 1e-300 1000000000000000.0 0.9999999999999999 0.0 1.0
+beta 0.01 1e-300 5e-324 1.1834589262812039e+20 5.847063987397112e-302
+beta 0.01 1e-300 0.9999999999999999 9.007199254740994e-285 1.3672047036264424e-298
+beta 0.01 0.01 0.5 0.01972785223947419 0.5
+beta 0.01 0.01 0.9999999999999999 31194949542233.285 0.6536664876619263
+beta 0.01 1.0 0.009900990099009901 0.9644465414852638 0.9548975658269938
+beta 0.01 1.0 0.9999999999999999 0.010000000000000002 1.0
+beta 0.01 500.0 1.999960000799984e-05 475.45712081551534 0.9603379116057406
+beta 0.01 500.0 0.9999999999999999 0.0 1.0
+beta 0.01 1000000000000000.0 1e-17 950885718086505.1 0.9603474235215091
+beta 0.01 1000000000000000.0 0.9999999999999999 0.0 1.0
+beta 1.0 1e-300 5e-324 1e-300 0.0
+beta 1.0 1e-300 0.9999999999999999 9.007199254740992e-285 3.6736800569677103e-299
+beta 1.0 0.01 5e-324 0.01 0.0
+beta 1.0 0.01 0.9900990099009901 0.964446541485263 0.04510243417300614
+beta 1.0 0.01 0.9999999999999999 62379784844517.06 0.30744526594453764
+beta 1.0 1.0 5e-324 1.0 5e-324
+beta 1.0 1.0 0.5 1.0 0.5
+beta 1.0 1.0 0.9999999999999999 1.0 0.9999999999999999
+beta 1.0 500.0 5e-324 500.0 2.47e-321
+beta 1.0 500.0 0.001996007984031936 184.49175419067018 0.6317529856473649
+beta 1.0 500.0 0.9999999999999999 0.0 1.0
+beta 1.0 1000000000000000.0 5e-324 1000000000000000.0 4.940656458412465e-309
+beta 1.0 1000000000000000.0 9.99999999999999e-16 367879441171442.8 0.6321205588285576
+beta 1.0 1000000000000000.0 0.9999999999999999 0.0 1.0
+beta 500.0 1e-300 5e-324 0.0 0.0
+beta 500.0 1e-300 0.9999999999999999 9.007199254740493e-285 2.9945977139686635e-299
+beta 500.0 0.01 5e-324 0.0 0.0
+beta 500.0 0.01 0.999980000399992 475.45712081597486 0.03966208839426862
+beta 500.0 0.01 0.9999999999999999 66757573249101.87 0.2588420511074262
+beta 500.0 1.0 5e-324 0.0 0.0
+beta 500.0 1.0 0.998003992015968 184.4917541906653 0.3682470143526253
+beta 500.0 1.0 0.9999999999999999 499.9999999999723 0.9999999999999445
+beta 500.0 500.0 5e-324 0.0 0.0
+beta 500.0 500.0 0.5 25.225018178360802 0.5
+beta 500.0 500.0 0.9999999999999999 0.0 1.0
+beta 500.0 1000000000000000.0 5e-324 0.0 0.0
+beta 500.0 1000000000000000.0 4.9999999999975e-13 17838267869525.16 0.5059471461707555
+beta 500.0 1000000000000000.0 0.9999999999999999 0.0 1.0
+beta 1000000000000000.0 1e-300 5e-324 0.0 0.0
+beta 1000000000000000.0 1e-300 0.9999999999999999 8.060711856663658e-285 1.7288237948139264e-300
+beta 1000000000000000.0 0.01 5e-324 0.0 0.0
+beta 1000000000000000.0 0.01 0.9999999999999999 79304671134015.28 0.017210003822217892
+beta 1000000000000000.0 1.0 5e-324 0.0 0.0
+beta 1000000000000000.0 1.0 0.999999999999999 368173596595886.7 0.3681735965958863
+beta 1000000000000000.0 1.0 0.9999999999999999 894918789813698.9 0.8949187898136988
+beta 1000000000000000.0 500.0 5e-324 0.0 0.0
+beta 1000000000000000.0 500.0 0.9999999999995 17836646937983.61 0.4932599733894381
+beta 1000000000000000.0 500.0 0.9999999999999999 0.0 1.0
+beta 1000000000000000.0 1000000000000000.0 5e-324 0.0 0.0
+beta 1000000000000000.0 1000000000000000.0 0.5 35682482.32305542 0.5
+beta 1000000000000000.0 1000000000000000.0 0.9999999999999999 0.0 1.0
+poisson 5e-324 0 0 1.0 1.0
+poisson 5e-324 0 1 5e-324 1.0
+poisson 5e-324 0 2 0.0 1.0
+poisson 1e-300 0 0 1.0 1.0
+poisson 1e-300 0 1 1e-300 1.0
+poisson 1e-300 0 2 0.0 1.0
+poisson 0.01 0 0 0.9900498337491681 0.9900498337491681
+poisson 0.01 0 1 0.009900498337491681 0.9999503320866597
+poisson 0.01 0 2 4.95024916874584e-05 0.9999998345783472
+poisson 1.0 0 0 0.36787944117144233 0.36787944117144233
+poisson 1.0 0 1 0.36787944117144233 0.7357588823428847
+poisson 1.0 0 3 0.061313240195240384 0.9810118431238462
+poisson 500.0 0 0 7.124576406741286e-218 7.124576406741286e-218
+poisson 500.0 0 1 3.562288203370643e-215 3.569412779777384e-215
+poisson 500.0 0 502 0.017731735602014874 0.5474255198451893
+poisson 1000000000000000.0 0 0 0.0 0.0
+poisson 1000000000000000.0 0 1 0.0 0.0
+poisson 1000000000000000.0 0 1000000000000002 1.261566261010076e-08 0.5000000336417669
+binomial 1 5e-324 0 1.0 1.0
+binomial 1 5e-324 1 5e-324 1.0
+binomial 1 1e-15 0 0.999999999999999 0.999999999999999
+binomial 1 1e-15 1 1e-15 1.0
+binomial 1 0.5 0 0.5 0.5
+binomial 1 0.5 1 0.5 1.0
+binomial 1 0.9999999999999999 0 1.1102230246251565e-16 1.1102230246251565e-16
+binomial 1 0.9999999999999999 1 0.9999999999999999 1.0
+binomial 1000 5e-324 0 1.0 1.0
+binomial 1000 5e-324 1 4.94e-321 1.0
+binomial 1000 5e-324 999 0.0 1.0
+binomial 1000 5e-324 1000 0.0 1.0
+binomial 1000 1e-15 0 0.999999999999 0.999999999999
+binomial 1000 1e-15 1 9.999999999990011e-13 1.0
+binomial 1000 1e-15 999 0.0 1.0
+binomial 1000 1e-15 1000 0.0 1.0
+binomial 1000 0.5 0 9.332636185032189e-302 9.332636185032189e-302
+binomial 1000 0.5 1 9.332636185032189e-299 9.341968821217221e-299
+binomial 1000 0.5 500 0.0252250181783608 0.5126125090891804
+binomial 1000 0.5 999 9.332636185032189e-299 1.0
+binomial 1000 0.5 1000 9.332636185032189e-302 1.0
+binomial 1000 0.9999999999999999 0 0.0 0.0
+binomial 1000 0.9999999999999999 1 0.0 0.0
+binomial 1000 0.9999999999999999 1000 0.999999999999889 1.0
+binomial 1000 0.9999999999999999 999 1.1102230246250334e-13 1.110223024625095e-13
+binomial 1000000000000000 5e-324 0 1.0 1.0
+binomial 1000000000000000 5e-324 1 4.940656458412465e-309 1.0
+binomial 1000000000000000 5e-324 999999999999999 0.0 1.0
+binomial 1000000000000000 5e-324 1000000000000000 0.0 1.0
+binomial 1000000000000000 1e-15 0 0.3678794411714421 0.3678794411714421
+binomial 1000000000000000 1e-15 1 0.3678794411714425 0.7357588823428847
+binomial 1000000000000000 1e-15 999999999999999 0.0 1.0
+binomial 1000000000000000 1e-15 1000000000000000 0.0 1.0
+binomial 1000000000000000 0.5 0 0.0 0.0
+binomial 1000000000000000 0.5 1 0.0 0.0
+binomial 1000000000000000 0.5 500000000000000 2.5231325220201594e-08 0.5000000126156626
+binomial 1000000000000000 0.5 999999999999999 0.0 1.0
+binomial 1000000000000000 0.5 1000000000000000 0.0 1.0
+binomial 1000000000000000 0.9999999999999999 0 0.0 0.0
+binomial 1000000000000000 0.9999999999999999 1 0.0 0.0
+binomial 1000000000000000 0.9999999999999999 1000000000000000 0.8949187898136988 1.0
+binomial 1000000000000000 0.9999999999999999 999999999999999 0.09935594456208495 0.10508121018630126

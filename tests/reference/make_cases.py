@@ -134,15 +134,41 @@ def pick(family):
     return (p, q, x) if x > 0 else None
 
 
+def corners():
+    """Yields cases at the ends of the ranges, which random ones never reach."""
+    shapes = [1e-300, 0.01, 1.0, 500.0, 1e15]
+    scales = [1e-290, 1e290]
+    for q in scales:
+        for z in (-37, 0, 3):
+            yield from (("normal", p, q, p + z * q) for p in (-1e290, 0.0))
+        yield from (("exponential", q, 0, x) for x in (5e-324, 1 / q, 1000 / q))
+        for p in shapes:
+            yield from (("gamma", p, q, x) for x in (5e-324, p * q, (p + 3 * p**0.5 + 1) * q) if x > 0)
+    for p in shapes:
+        for q in shapes:
+            yield from (("beta", p, q, x) for x in (5e-324, p / (p + q), 1 - 2**-53) if 0 < x < 1)
+    for p in [5e-324] + shapes:
+        yield from (("poisson", p, 0, x) for x in (0, 1, round(p) + 2))
+    for p in (1, 1000, 10**15):
+        for q in (5e-324, 1e-15, 0.5, 1 - 2**-53):
+            yield from (("binomial", p, q, x) for x in (0, 1, round(p * q), p - 1, p))
+
+
+def print_case(family, *case):
+    """Returns false, and prints nothing, if the density is too large for a float."""
+    values = [float(value) for value in exact(family, *map(mpf, case))]
+    if math.isfinite(values[0]):
+        print(family, *case, *values)
+    return math.isfinite(values[0])
+
+
 count = int(sys.argv[1]) if len(sys.argv) > 1 else 50
 random.seed(int(sys.argv[2]) if len(sys.argv) > 2 else 1)
 for family in ["normal", "exponential", "gamma", "beta", "poisson", "binomial"]:
     made = 0
     while made < count:
         case = pick(family)
-        if case is None:
-            continue
-        values = [float(value) for value in exact(family, *map(mpf, case))]
-        if math.isfinite(values[0]):
-            print(family, *case, *values)
+        if case is not None and print_case(family, *case):
             made += 1
+for case in dict.fromkeys(corners()):
+    print_case(*case)
