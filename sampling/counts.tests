@@ -1,6 +1,6 @@
 import ../numerics/saddle_point { ln_poisson_term }
 import ../numerics/tails { gamma_tails }
-import ../tests/helpers { word_at }
+import ../tests/helpers { Tape, word_at }
 
 // Inverts the masses 1/2, 1/4, 1/8 and so on.
 fn invert_halves(fraction: F64, last: Int) -> Int? {
@@ -74,4 +74,28 @@ test "the binomial hat fits every large mean, and accepts over 70% of attempts" 
       count => ln_binomial_term(count, trials - count, chance),
     )
   }
+}
+
+fn Hat.attempt(self, u: F64, level: F64, last: Int, ln_mass: fn(F64) -> F64) -> Int? {
+  var tape = Tape.new([word_at(u + 0.5), word_at(level)])
+  @try_draw(() => tape.next(), last, ln_mass)
+}
+
+test "a candidate is accepted exactly when its level is under the mass" {
+  mean = each(10.0, 14.05, 250.5, 1e15)
+  hat = Hat.for_poisson(mean)
+  for step in -999..=999 {
+    u = F64(step) / 2000.0
+    count = hat.candidate(u).to_int(0, 1 << 53) else continue
+    chance = ln_poisson_term(F64(count), mean, 1.0).exp() / hat.height_at(u)
+    for level in [chance * 0.9999 - 1e-15, chance * 1.0001 + 1e-15] {
+      if not (0.0 <= level < 1.0) { continue }
+      drawn = hat.attempt(u, level, 1 << 53, k => ln_poisson_term(k, mean, 1.0))
+      expect drawn == if level < chance { some(count) } else { none }
+    }
+  }
+}
+
+test "a candidate outside the support is rejected, whatever its mass is said to be" {
+  expect Hat.for_binomial(20.0, 0.5).attempt(each(-0.499, 0.499), 0.0, 20, _ => 0.0) is none
 }
