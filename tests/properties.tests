@@ -100,3 +100,23 @@ test "a seed's draws never change" {
 
   expect checksum == 5_241_143_265_011_325_533
 }
+
+test "nor do they for parameters from all over their ranges" {
+  var rng = random.new(2027), state: u64 = 2027, checksum: u64 = 0
+  for _ in 0..20_000 {
+    scale = anywhere(edit rng, 1e-290, 1e290)
+    (first, second) = (any_shape(edit rng), any_shape(edit rng))
+    trials = rng.below(10.pow(rng.below(16)) + 1)
+    draws: List<F64> = [
+      Normal(first, scale).draw(edit state, split_mix),
+      Exponential(scale).draw(edit state, split_mix),
+      Gamma(first, scale).draw(edit state, split_mix),
+      Beta(first, second).draw(edit state, split_mix),
+      F64(Poisson(anywhere(edit rng, 1e-3, 1e15)).draw(edit state, split_mix)),
+      F64(Binomial(trials, rng.float()).draw(edit state, split_mix)),
+    ]
+    for draw in draws { checksum = split_mix(checksum ^ draw.bits()).0 }
+  }
+
+  expect checksum == 6_111_379_590_635_650_801
+}
