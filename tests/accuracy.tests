@@ -40,6 +40,6 @@ fn is_accurate(line: Str) -> Bool {
 test "densities, masses and cumulative probabilities are within the documented errors" {
   text = cases.utf8_lossy()
   lines = text.lines()
-  expect lines.size >= 469
+  expect lines.size >= 471
   expect lines.filter(line => not is_accurate(line)) == []
 }

@@ -304,6 +304,7 @@ normal 0.0 1e-290 0.0 3.989422804014327e+289 0.5
 normal 0.0 1e-290 3.0000000000000005e-290 4.431848411938003e+287 0.9986501019683699
 exponential 1e-290 0 5e-324 1e-290 0.0
 exponential 1e-290 0 9.999999999999999e+289 3.678794411714424e-291 0.6321205588285577
+exponential 1e-290 0 7.249999999999999e+292 0.0 1.0
 exponential 1e-290 0 1e+293 0.0 1.0
 gamma 1e-300 1e-290 5e-324 2.0240225330731062e+23 1.0
 gamma 1e-300 1e-290 1e-290 3.678794411714423e-11 1.0
@@ -326,6 +327,7 @@ normal -1e+290 1e+290 1.9999999999999998e+290 4.4318484119380113e-293 0.99865010
 normal 0.0 1e+290 3e+290 4.431848411938009e-293 0.9986501019683699
 exponential 1e+290 0 5e-324 1e+290 4.940656458412466e-34
 exponential 1e+290 0 9.999999999999999e-291 3.6787944117144234e+289 0.6321205588285577
+exponential 1e+290 0 7.25e-288 1.369306343664394e-25 1.0
 exponential 1e+290 0 9.999999999999999e-288 5.075958897549776e-145 1.0
 gamma 1e-300 1e+290 5e-324 2.0240225330731062e+23 1.0
 gamma 1e-300 1e+290 1e-10 9.999999999999999e-291 1.0

@@ -141,7 +141,7 @@ def corners():
     for q in scales:
         for z in (-37, 0, 3):
             yield from (("normal", p, q, p + z * q) for p in (-1e290, 0.0))
-        yield from (("exponential", q, 0, x) for x in (5e-324, 1 / q, 1000 / q))
+        yield from (("exponential", q, 0, x) for x in (5e-324, 1 / q, 725 / q, 1000 / q))
         for p in shapes:
             yield from (("gamma", p, q, x) for x in (5e-324, p * q, (p + 3 * p**0.5 + 1) * q) if x > 0)
     for p in shapes:
