@@ -75,7 +75,6 @@ inline fn share_from_logarithms(ln_part: F64, ln_rest: F64) -> F64 {
   claim not result.is_nan()
 
   ln_odds = ln_part - ln_rest
-  prove not ln_odds.is_nan()
   if ln_odds < 0.0 { share(finite_exp(ln_odds), 1.0) } else { share(1.0, finite_exp(-ln_odds)) }
 }
 

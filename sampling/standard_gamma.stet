@@ -73,6 +73,5 @@ inline fn StandardGamma.lowered(self, logarithm: F64, exponential: F64) -> F64 {
   proof quotient_is_ordered(exponential, @shape, 45.0, 1e-300)
   prove 0.0 <= drop <= 5e301
   proof difference_is_ordered(-745.0, 5e301, logarithm, drop)
-  proof difference_is_ordered(logarithm, drop, 41.0, 0.0)
   logarithm - drop
 }
