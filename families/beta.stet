@@ -41,6 +41,7 @@ pub fn Beta.draw<State: Owned>(
   edit state: State,
   next: fn(State) -> (u64, State),
 ) -> Proportion fails TooManyRejections uses nothing {
+  claim if succeeds { 0.0 < result < 1.0 }
   claim advance.calls.size <= 1536  // No source can make it read more words.
   claim advance called              // Even a certain outcome reads a word.
   claim terminates

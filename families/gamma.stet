@@ -38,6 +38,7 @@ pub fn Gamma.draw<State: Owned>(
   edit state: State,
   next: fn(State) -> (u64, State),
 ) -> Positive fails TooManyRejections uses nothing {
+  claim if succeeds { result.is_finite() and result > 0.0 }
   claim advance.calls.size <= 1536  // No source can make it read more words.
   claim advance called              // Even a certain outcome reads a word.
   claim terminates
