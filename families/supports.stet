@@ -1,5 +1,6 @@
 // The values that the continuous distributions can draw. A draw outside its type would panic, so
-// a claim that a draw never panics also proves that it's inside the support.
+// a claim that a draw never panics also proves that it's inside the support. Each `draw` repeats
+// its type's rule as a claim, in case the type is ever loosened.
 
 pub type Finite = F64 where it.is_finite()
 pub type Positive = F64 where 0.0 < it <= F64.max_value()

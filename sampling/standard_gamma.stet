@@ -37,6 +37,7 @@ pub fn StandardGamma.try_draw(self, bits: fn() -> u64) -> F64? {
   if is_accepted { @candidate(t) } else { none }
 }
 
+// This and the next are functions so that each bound is proved apart from the logarithms above.
 inline fn StandardGamma.offset(self, z: F64) -> F64 {
   claim if -14.0 <= z <= 14.0 { result <= 6.0 }
 

@@ -10,7 +10,7 @@ const layers = 256
 
 // Layer i reaches from 0 out to edges[i], and from heights[i] up to heights[i + 1]. Layer 0 is a
 // rectangle out to edges[1], and then an exponential curve that covers the density's tail. Its own
-// edge is that of a rectangle with the same area.
+// edge is that of a rectangle with the same area. The `where` is checked as the tables are built.
 data Ziggurat { edges: [F64; layers + 1], heights: [F64; layers + 1] }
   where every layer in 0..layers { 0.05 <= edges[layer] <= 9.0 }
 
