@@ -73,17 +73,38 @@ These are measured and not proved. The worst errors in 36,000 cases, against mpm
 ## What's proved, and what isn't
 **Proved:**
 - Each distribution accepts exactly the parameters in the table, and keeps them as they were given.
-- A Poisson draw is never negative, and a binomial draw is from 0 to `trials`.
-- Whatever words your function returns, `draw` ends, and reads at most 1536 of them.
+  A refusal names the first invalid parameter, with its value and its range.
+- Whatever words your function returns, `draw` reads from 1 to 1536 of them, and ends.
+- A Poisson or binomial draw never panics, and is in the range that the table gives.
+- The same goes for a normal, exponential, gamma or beta draw, provided that std's `ln` and `exp`
+  pass the checks below.
+- A draw succeeds only if its last attempt was accepted, and a gamma or beta attempt only if each of
+  its parts was. A count is the one that this attempt gave, and a normal or exponential draw is that
+  attempt's value, scaled and shifted. Which attempts are accepted is only tested.
+- The density, mass and cumulative probability of a gamma, beta, Poisson or binomial always end, and
+  can panic only if a series or continued fraction doesn't converge.
 
-**Checked on every call:** that a normal, exponential, gamma or beta draw is in the range that the
-table gives, and that a series or continued fraction converged. Either would panic otherwise. That
-neither does is only tested, on extreme bits and on parameters from all over their ranges.
+The proofs about `draw` are for an Int as the state, and any `next` that returns. `draw_from` is the
+code that `draw` runs. The compiler also checks that building and drawing use no port, so a draw
+depends on nothing but the parameters and the bits.
+
+**Checked on every call,** with a panic if it's false:
+- That `ln` and `exp` give roughly the right answer wherever a draw's range depends on them, as in
+  "the logarithm of a uniform number is from -37 to 0". The prover can't follow those two functions.
+  Their arguments are proved to be in range, and the bounds, in numerics/checked_math.stet, are
+  tested at the ends of those ranges.
+- That a series or continued fraction converged. That it always does is only tested, on random
+  parameters and at the corners of their ranges.
 
 **Only tested:**
-- Draws follow the cumulative probabilities, in samples of up to ten million. The ziggurats' areas
-  and the rejection bounds are also checked directly.
+- Draws follow the cumulative probabilities, in samples of up to ten million. For what a sample
+  can't show, tests check the ziggurats' areas, the rejection bounds, which candidates are accepted,
+  each count's share of the words under inversion, and that counts reach tails of 1e-15.
 - The errors above, against mpmath, and against sums of the masses and integrals of the densities.
-- A Poisson or binomial draw reads fewer than three words on average, for means up to 1e15.
-- A source that keeps being rejected gives an error.
-- The same bits give the same draws, which a checksum of 200,000 of them pins.
+  Nothing is proved about the value of a density, a mass or a cumulative probability.
+- A draw's average number of words, for means and shapes up to 1e15. It's below 1.05 for a normal or
+  exponential, 3 for a count, 2.2 for a gamma and 4.5 for a beta. With a shape below 1, the last two
+  are 3.2 and 6.6.
+- A draw fails only after 128 rejections, and leaves the state after the last word that it read.
+- A certain outcome, such as a Poisson mean of 0, is always the one that's drawn.
+- A seed's draws don't change from one version to the next, which checksums of 320,000 of them pin.
