@@ -42,6 +42,7 @@ pub fn Beta.draw<State: Owned>(
   next: fn(State) -> (u64, State),
 ) -> Proportion fails TooManyRejections uses nothing {
   claim if succeeds { 0.0 < result < 1.0 }
+  claim if succeeds { last Beta.draw_from returned x and x == result }
   claim advance.calls.size <= 1536  // No source can make it read more words.
   claim advance called              // Even a certain outcome reads a word.
   claim terminates

@@ -45,6 +45,7 @@ fn Method.new(trials: F64, chance: F64) -> Method {
 pub fn Binomial.draw<State: Owned>(self, edit state: State, next: fn(State) -> (u64, State)) -> Int
     fails TooManyRejections uses nothing {
   claim if succeeds { 0 <= result <= @trials }
+  claim if succeeds { last Binomial.draw_from returned x and x == result }
   claim advance.calls.size <= 1536  // No source can make it read more words.
   claim advance called              // Even a certain outcome reads a word.
   claim terminates

@@ -39,6 +39,7 @@ pub fn Gamma.draw<State: Owned>(
   next: fn(State) -> (u64, State),
 ) -> Positive fails TooManyRejections uses nothing {
   claim if succeeds { result.is_finite() and result > 0.0 }
+  claim if succeeds { last Gamma.draw_from returned x and x == result }
   claim advance.calls.size <= 1536  // No source can make it read more words.
   claim advance called              // Even a certain outcome reads a word.
   claim terminates

@@ -40,6 +40,7 @@ pub fn Normal.new(mean: F64, standard_deviation: F64) -> Normal fails InvalidPar
 pub fn Normal.draw<State: Owned>(self, edit state: State, next: fn(State) -> (u64, State)) -> Finite
     fails TooManyRejections uses nothing {
   claim if succeeds { result.is_finite() }
+  claim if succeeds { last Normal.draw_from returned x and x == result }
   claim advance.calls.size <= 1536  // No source can make it read more words.
   claim advance called              // Even a certain outcome reads a word.
   claim terminates

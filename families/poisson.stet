@@ -37,6 +37,7 @@ pub fn Poisson.new(mean: F64) -> Poisson fails InvalidParameter uses nothing {
 pub fn Poisson.draw<State: Owned>(self, edit state: State, next: fn(State) -> (u64, State)) -> Int
     fails TooManyRejections uses nothing {
   claim if succeeds { result >= 0 }
+  claim if succeeds { last Poisson.draw_from returned x and x == result }
   claim advance.calls.size <= 1536  // No source can make it read more words.
   claim advance called              // Even a certain outcome reads a word.
   claim terminates
