@@ -67,26 +67,29 @@ Over the whole range of parameters:
   lower tails keep their digits. For a value below 1e-290, the error is below 1e-301. The exception
   is the cumulative probability of a `Beta` whose `beta` is below 0.01, which has only the first bound.
 
-These are measured and not proved. The worst errors in 36,000 cases, against mpmath, were 4e-15 and
-5e-13. Draws use uniform numbers of 52 bits, so tails rarer than about 1e-16 aren't followed exactly.
+These are measured and not proved. The worst errors in over 100,000 cases, against mpmath, were 7e-15
+and 8e-13. Draws use uniform numbers of 52 bits, so tails rarer than about 1e-16 aren't followed
+exactly.
 
 ## What's proved, and what isn't
 **Proved:**
 - Each distribution accepts exactly the parameters in the table, and keeps them as they were given.
   A refusal names the first invalid parameter, with its value and its range.
-- Whatever words your function returns, `draw` reads from 1 to 1536 of them, and ends.
+- Whatever words your function returns, `draw` asks for 1 to 1536 of them, and ends. That each
+  request calls your function just once is only tested.
 - A Poisson or binomial draw never panics, and is in the range that the table gives.
 - The same goes for a normal, exponential, gamma or beta draw, provided that std's `ln` and `exp`
   pass the checks below.
 - A draw succeeds only if its last attempt was accepted, and a gamma or beta attempt only if each of
-  its parts was. A count is the one that this attempt gave, and a normal or exponential draw is that
-  attempt's value, scaled and shifted. Which attempts are accepted is only tested.
+  its parts was. Which attempts are accepted is only tested.
+- A count is the one that the accepted attempt gave, and a normal or exponential draw is that
+  attempt's value, scaled and shifted. For a gamma or beta, that's only tested.
 - The density, mass and cumulative probability of a gamma, beta, Poisson or binomial always end, and
   can panic only if a series or continued fraction doesn't converge.
 
-The proofs about `draw` are for an Int as the state, and any `next` that returns. `draw_from` is the
-code that `draw` runs. The compiler also checks that building and drawing use no port, so a draw
-depends on nothing but the parameters and the bits.
+The proofs about `draw` are for an Int as the state, and any `next` that returns. `draw` is proved to
+return only what `draw_from` gave it. The compiler also checks that building and drawing use no
+port, so a draw depends on nothing but the parameters and the bits.
 
 **Checked on every call,** with a panic if it's false:
 - That `ln` and `exp` give roughly the right answer wherever a draw's range depends on them, as in
