@@ -1,36 +1,34 @@
 # Notes
 
 ## Open questions
-- SPEC.md asks that draws follow the cumulative probabilities, and also that they stay inside the
-  support when they would underflow. For a very small gamma or beta shape no F64 can do both, since
-  much of the probability is closer to an end than any F64 is. The support wins: such a draw is the
-  nearest F64 inside it, and the density and cumulative probability stay those of the exact
-  distribution. So such draws tie, as 29% of pairs from `Beta(0.001, 0.001)` do, and the density at
-  one can be infinite. Is that acceptable? The alternative is to offer a draw's logarithm as well.
-- Should a `Beta` whose `beta` is below 0.01 keep the digits of a tiny cumulative probability? Today
-  it only has the absolute bound, so `Beta(1, 1e-20)` gives 6.9e-21 at 0.5, but 0 at 0.9, where
-  2.3e-20 is right. That matters to someone who divides by it or takes its logarithm. The
-  alternative is another series, just for those shapes.
-- Should a broken source be an error even if its words are accepted? SPEC.md only asks for one when
-  they keep being rejected. Today a source of all zeros makes `Beta(41, 961)` draw a plausible 0.0406
-  every time, and a 32-bit generator does much the same. The alternative is to test the words, which
-  would need state between draws or more words for each.
+None.
 
 ## Rules that must always hold
 1. A parameter that is NaN, infinite or out of range is refused when I build the distribution, and
    every other one is accepted.
 2. Whatever bits I supply, a draw is finite and inside the support.
-3. The same bits always give me the same draw.
+3. The same bits always give me the same draw, in this version and the ones before it.
 4. With uniform bits, my draws follow the cumulative probabilities.
-5. Cumulative probabilities agree with the summed mass or the integrated density, to within the
-   error that README.md gives.
+5. Cumulative probabilities and upper tails agree with the summed mass or the integrated density, to
+   within the errors that README.md gives, for every parameter that is accepted.
 6. A draw never hangs. A larger mean doesn't make it take more work, and if my source keeps being
    rejected I get an error, and never a made-up value.
+7. A quantile agrees with the probabilities. For a count, it reaches the probability that I asked
+   for, and the count before it doesn't. For the rest, it's within the error that README.md gives.
+8. Whatever probability I give, I get a finite value inside the support or a refusal, and never a
+   hang. Only a probability that isn't strictly between 0 and 1 is refused.
+9. A larger probability never gives me a smaller quantile or a larger upper quantile.
 
 ## Other rules
-- A density or a cumulative probability at NaN is NaN. At an infinity it's the limit there.
-- A cumulative probability can fall as x rises, within its error, so the difference between two
-  close ones can be slightly negative.
+- A density, a cumulative probability or an upper tail at NaN is NaN. At an infinity it's the limit
+  there.
+- A cumulative probability can fall as x rises, and an upper tail can rise, within their errors. So
+  the difference between two close ones can be slightly negative.
+- A draw that would underflow is the nearest F64 inside the support, while the density and the
+  probabilities stay those of the exact distribution. So such draws tie, as 29% of pairs from
+  `Beta(0.001, 0.001)` do, and the density at one can be infinite. Logarithms of draws aren't offered.
+- A bad source whose words are accepted isn't an error. A source of all zeros makes `Beta(41, 961)`
+  draw a plausible 0.0406 every time, and a 32-bit generator does much the same.
 - The density at an end of the support is its limit from inside. That is infinite for a gamma or
   beta shape below 1, and a density that is too large for an F64 is infinite too.
 - A draw that fails leaves the state after the last word that it read, so the next one gets new bits.
