@@ -64,8 +64,7 @@ On one x86-64 core with SplitMix64, a normal or exponential draw took 4 to 7 ns,
 Over the whole range of parameters:
 - A cumulative probability is within **1e-13** of the exact one.
 - A density, a mass or a cumulative probability also has a relative error below **1e-11**, so far
-  lower tails keep their digits. For a value below 1e-290, the error is below 1e-301. The exception
-  is the cumulative probability of a `Beta` whose `beta` is below 0.01, which has only the first bound.
+  lower tails keep their digits. For a value below 1e-290, the error is below 1e-301.
 
 These are measured and not proved. The worst errors in over 100,000 cases, against mpmath, were 7e-15
 and 8e-13. Draws use uniform numbers of 52 bits, so tails rarer than about 1e-16 aren't followed

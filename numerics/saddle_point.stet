@@ -47,6 +47,35 @@ fn factorial_remainder(n: F64) -> F64 {
   0.5 * (tau * n).ln() + polynomial(stirling_series, 1.0 / (n * n)) / n
 }
 
+// Returns ln(gamma(z + step) / gamma(z)), for a step below 1. The error shrinks with the step, even
+// where z + step rounds to z.
+pub fn ln_gamma_rise(z: F64, step: F64) -> F64 {
+  // Stirling's series needs a start of at least 10. Moving up to one multiplies the ratio by
+  // 1 + excess.
+  var start = z, excess = 0.0
+  for _ in 0..10 {
+    if start >= 10.0 { break }
+    excess += step / start * (1.0 + excess)
+    start += 1.0
+  }
+
+  end = start + step
+  leading = (end - 0.5) * (step / start).log1p() + step * (start.ln() - 1.0)
+  leading - step / (start * end) * stirling_slope(1.0 / start, 1.0 / end) - excess.log1p()
+}
+
+// Returns (s(u) - s(v)) / (u - v) without subtracting, where s(1 / n) is Stirling's series.
+fn stirling_slope(u: F64, v: F64) -> F64 {
+  // These are the value at u * u, and the slope from there to v * v, of the series divided by u.
+  var value = 0.0, slope = 0.0
+  for coefficient in reverse stirling_series {
+    slope = slope * v * v + value
+    value = value * u * u + coefficient
+  }
+
+  value + v * (u + v) * slope
+}
+
 // Returns count * ln(count / mean) - gap, where the gap is count - mean. The mean comes as two
 // factors because it can underflow or overflow when its logarithm still matters.
 fn deviance(count: F64, gap: F64, x: F64, weight: F64) -> F64 {

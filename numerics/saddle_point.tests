@@ -42,3 +42,17 @@ test "ln_bend is accurate near 0, and continuous where it changes method" {
   t = each(-0.51, -0.5, 1.0, 1.01)
   expect is_close(ln_bend(t), (1.0 + t).ln() - t, 2e-15)
 }
+
+test "a rise of ln gamma matches the difference, where that has enough digits" {
+  z = each(1e-300, 0.3, 1.0, 9.5, 10.0, 40.0)
+  step = each(0.01, 0.1, 0.9)
+  expect ln_gamma_rise(z, step).is_near((z + step).ln_gamma() - z.ln_gamma(), 2e-13)
+}
+
+test "a tiny rise of ln gamma is the step times the slope" {
+  euler = 0.5772156649015329
+  step = each(1e-280, 1e-20)
+  expect is_close(ln_gamma_rise(1.0, step), -euler * step, 1e-14)
+  expect is_close(ln_gamma_rise(0.5, step), -(euler + 4.0.ln()) * step, 1e-14)
+  expect is_close(ln_gamma_rise(1e15, step), 1e15.ln() * step, 1e-14)
+}

@@ -33,3 +33,20 @@ test "the methods agree at the shape where one takes over from the other" {
   share = x / (500.0 + other)
   expect_same_tails(beta_tails(smaller, other, share), beta_tails(large_shape, other, share))
 }
+
+test "they also agree where the series for a small shape takes over" {
+  smaller = small_shape.nextafter(0.0)
+  x = each(5e-324, 1e-20, 0.01, 0.3, 0.52, 0.99)
+  expect_same_tails(gamma_tails(smaller, x, 0.5), gamma_tails(small_shape, x, 0.5))
+
+  other = each(1e-200, 0.05, 1.0, 2.5, 9.5, 1e15)
+  expect_same_tails(beta_tails(smaller, other, x), beta_tails(small_shape, other, x))
+  expect_same_tails(beta_tails(other, smaller, x), beta_tails(other, small_shape, x))
+}
+
+test "with a small shape, both of a beta's tails keep their digits" {
+  shape = each(1e-280, 1e-20, 1e-5, 0.09)
+  x = each(1e-5, 0.1, 0.5, 0.9, 1.0 - 1e-15)
+  expect is_close(beta_tails(shape, 1.0, x).above, -(shape * x.ln()).expm1(), 1e-13)
+  expect is_close(beta_tails(1.0, shape, x).below, -(shape * (-x).log1p()).expm1(), 1e-13)
+}

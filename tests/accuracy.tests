@@ -31,10 +31,9 @@ fn is_accurate(line: Str) -> Bool {
   [first, second, x, density, cumulative] = numbers else panic("a case has five numbers")
   (actual_density, actual_cumulative) = evaluate(family, first, second, x)
 
-  is_absolute_only = family == "beta" and second < 0.01
   keeps_its_digits(actual_density, density)
     and actual_cumulative.is_near(cumulative, 1e-13)
-    and (is_absolute_only or keeps_its_digits(actual_cumulative, cumulative))
+    and keeps_its_digits(actual_cumulative, cumulative)
 }
 
 test "densities, masses and cumulative probabilities are within the documented errors" {

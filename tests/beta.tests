@@ -1,6 +1,8 @@
 import distributions { Beta, InvalidParameter, TooManyRejections }
 import ./fit { continuous_misfit, misfit_limit }
-import ./helpers { for_extreme_bits, integral, mean_words, not_finite, sample_size, split_mix }
+import ./helpers {
+  for_extreme_bits, integral, is_close, mean_words, not_finite, sample_size, split_mix,
+}
 
 test "a shape that isn't finite or in range is refused" {
   for shape in not_finite.list() + [0.0, -1.0, 9e-301, 1.1e15] {
@@ -73,6 +75,10 @@ test "the cumulative probability is the density's integral" {
   high = min(mean + each(0.0, 2.0) * deviation, 0.7 + 0.3 * mean)
   expected = integral(low, high, x => beta.density(x))
   expect (beta.cumulative(high) - beta.cumulative(low)).is_near(expected, 1e-13)
+}
+
+test "a tiny cumulative probability keeps its digits when the second shape is tiny" {
+  expect is_close(Beta(1.0, 1e-20).cumulative(0.9), 2.302585092994e-20, 1e-11)
 }
 
 test "the density at each end is its limit from inside" {
