@@ -48,6 +48,7 @@ You can read the parameters back as fields.
 | `draw_from(bits)` | The same for a generator that changes itself, as in `draw_from(() => rng.next())` with std's `random.Rng`. Use it if the state is too large to copy for each word. |
 | `density(x)` or `mass(count)` | Is 0 outside the support. |
 | `cumulative(x)` | The probability of a draw that is at most x. |
+| `upper_tail(x)` | The probability of a draw that is greater than x. Use it in place of `1 - cumulative(x)`, which loses the digits of a tiny one. |
 
 - **All 64 bits must be uniform,** since the low ones choose a ziggurat's layer. Join two words of a
   32-bit generator.
@@ -62,9 +63,9 @@ On one x86-64 core with SplitMix64, a normal or exponential draw took 4 to 7 ns,
 
 ## Accuracy
 Over the whole range of parameters:
-- A cumulative probability is within **1e-13** of the exact one.
-- A density, a mass or a cumulative probability also has a relative error below **1e-11**, so far
-  lower tails keep their digits. For a value below 1e-290, the error is below 1e-301.
+- A cumulative probability or an upper tail is within **1e-13** of the exact one.
+- Those two, a density and a mass have a relative error below **1e-11**, so tiny values keep their
+  digits. For a value below 1e-290, the error is below 1e-301.
 
 These are measured and not proved. The worst errors in over 100,000 cases, against mpmath, were 7e-15
 and 8e-13. Draws use uniform numbers of 52 bits, so tails rarer than about 1e-16 aren't followed

@@ -1,7 +1,7 @@
 import ../numerics/checked_math { finite_exp, std_math_is_wrong }
 import ../numerics/convergence { did_not_converge }
 import ../numerics/saddle_point { ln_binomial_term }
-import ../numerics/tails { beta_tails }
+import ../numerics/tails { Tails, beta_tails }
 import ../sampling/bits { TooManyRejections, advance, first_accepted }
 import ../sampling/standard_gamma { StandardGamma }
 import ./parameters { InvalidParameter, check_range, max_count, min_shape }
@@ -110,8 +110,20 @@ pub fn Beta.cumulative(self, x: F64) -> F64 {
   claim terminates
   claim never panics except [did_not_converge]
 
-  if x.is_nan() { return x }
-  if x <= 0.0 { return 0.0 }
-  if x >= 1.0 { return 1.0 }
-  beta_tails(@alpha, @beta, x).below
+  @tails(x).below
+}
+
+// The probability of a draw that is greater than x.
+pub fn Beta.upper_tail(self, x: F64) -> F64 {
+  claim terminates
+  claim never panics except [did_not_converge]
+
+  @tails(x).above
+}
+
+fn Beta.tails(self, x: F64) -> Tails {
+  if x.is_nan() { return Tails.from_below(x) }
+  if x <= 0.0 { return Tails.from_below(0.0) }
+  if x >= 1.0 { return Tails.from_below(1.0) }
+  beta_tails(@alpha, @beta, x)
 }

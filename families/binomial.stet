@@ -1,6 +1,6 @@
 import ../numerics/convergence { did_not_converge }
 import ../numerics/saddle_point { ln_binomial_term }
-import ../numerics/tails { beta_tails }
+import ../numerics/tails { Tails, beta_tails }
 import ../sampling/bits { TooManyRejections, advance, first_accepted }
 import ../sampling/counts { Hat, large_mean, try_inversion, was_accepted }
 import ./parameters { InvalidParameter, check_range, max_count }
@@ -92,10 +92,22 @@ pub fn Binomial.cumulative(self, count: Int) -> F64 {
   claim terminates
   claim never panics except [did_not_converge]
 
-  if count < 0 { return 0.0 }
-  if count >= @trials { return 1.0 }
+  @tails(count).below
+}
+
+// The probability of drawing more than this count.
+pub fn Binomial.upper_tail(self, count: Int) -> F64 {
+  claim terminates
+  claim never panics except [did_not_converge]
+
+  @tails(count).above
+}
+
+fn Binomial.tails(self, count: Int) -> Tails {
+  if count < 0 { return Tails.from_below(0.0) }
+  if count >= @trials { return Tails.from_below(1.0) }
 
   // Say that a trial succeeds if its uniform number is below the probability. Then at most count
   // succeed if the (count + 1)th smallest number is above it, and that has this beta distribution.
-  beta_tails(F64(count + 1), F64(@trials - count), @probability).above
+  beta_tails(F64(count + 1), F64(@trials - count), @probability).mirrored()
 }

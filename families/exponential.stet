@@ -61,3 +61,8 @@ pub fn Exponential.density(self, x: F64) -> F64 {
 pub fn Exponential.cumulative(self, x: F64) -> F64 {
   if x <= 0.0 { 0.0 } else { -(-@rate * x).expm1() }
 }
+
+// The probability of a draw that is greater than x.
+pub fn Exponential.upper_tail(self, x: F64) -> F64 {
+  if x <= 0.0 { 1.0 } else { (-@rate * x).exp() }
+}

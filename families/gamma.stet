@@ -2,7 +2,7 @@ import ../numerics/checked_math { finite_exp, ln_of_scale, std_math_is_wrong }
 import ../numerics/convergence { did_not_converge }
 import ../numerics/rounding { product_is_bounded, sum_is_ordered }
 import ../numerics/saddle_point { ln_poisson_term }
-import ../numerics/tails { gamma_tails }
+import ../numerics/tails { Tails, gamma_tails }
 import ../sampling/bits { TooManyRejections, advance, first_accepted }
 import ../sampling/standard_gamma { StandardGamma }
 import ./parameters { InvalidParameter, check_range, max_count, max_scale, min_scale, min_shape }
@@ -85,8 +85,20 @@ pub fn Gamma.cumulative(self, x: F64) -> F64 {
   claim terminates
   claim never panics except [did_not_converge]
 
-  if x.is_nan() { return x }
-  if x <= 0.0 { return 0.0 }
-  if x == F64.infinity() { return 1.0 }
-  gamma_tails(@shape, x, @scale).below
+  @tails(x).below
+}
+
+// The probability of a draw that is greater than x.
+pub fn Gamma.upper_tail(self, x: F64) -> F64 {
+  claim terminates
+  claim never panics except [did_not_converge]
+
+  @tails(x).above
+}
+
+fn Gamma.tails(self, x: F64) -> Tails {
+  if x.is_nan() { return Tails.from_below(x) }
+  if x <= 0.0 { return Tails.from_below(0.0) }
+  if x == F64.infinity() { return Tails.from_below(1.0) }
+  gamma_tails(@shape, x, @scale)
 }

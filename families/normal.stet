@@ -72,4 +72,7 @@ pub fn Normal.density(self, x: F64) -> F64 {
 // The probability of a draw that is at most x.
 pub fn Normal.cumulative(self, x: F64) -> F64 { 0.5 * (-@standardize(x) * root_half).erfc() }
 
+// The probability of a draw that is greater than x.
+pub fn Normal.upper_tail(self, x: F64) -> F64 { 0.5 * (@standardize(x) * root_half).erfc() }
+
 fn Normal.standardize(self, x: F64) -> F64 { (x - @mean) / @standard_deviation }

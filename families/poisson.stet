@@ -1,6 +1,6 @@
 import ../numerics/convergence { did_not_converge }
 import ../numerics/saddle_point { ln_poisson_term }
-import ../numerics/tails { gamma_tails }
+import ../numerics/tails { Tails, gamma_tails }
 import ../sampling/bits { TooManyRejections, advance, first_accepted }
 import ../sampling/counts { Hat, large_mean, try_inversion, was_accepted }
 import ./parameters { InvalidParameter, check_range, max_count }
@@ -71,6 +71,21 @@ pub fn Poisson.cumulative(self, count: Int) -> F64 {
   claim terminates
   claim never panics except [did_not_converge]
 
-  // That happens if event count + 1, whose time has a gamma distribution, comes after the period.
-  if count < 0 { 0.0 } else { gamma_tails(F64(count) + 1.0, @mean, 1.0).above }
+  @tails(count).below
+}
+
+// The probability of drawing more than this count.
+pub fn Poisson.upper_tail(self, count: Int) -> F64 {
+  claim terminates
+  claim never panics except [did_not_converge]
+
+  @tails(count).above
+}
+
+fn Poisson.tails(self, count: Int) -> Tails {
+  if count < 0 { return Tails.from_below(0.0) }
+
+  // At most count events happen if the next one, whose time has a gamma distribution, comes after
+  // the period.
+  gamma_tails(F64(count) + 1.0, @mean, 1.0).mirrored()
 }

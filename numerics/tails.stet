@@ -1,6 +1,6 @@
 // The regularized incomplete gamma and beta functions, which give four of the distributions their
-// cumulative probabilities. Each works out the tail that lies away from the peak, so that a tiny
-// probability keeps its digits, and finds the other by subtracting it from 1.
+// cumulative probabilities and upper tails. Each works out the tail that lies away from the peak,
+// so that a tiny probability keeps its digits, and finds the other by subtracting it from 1.
 import ./convergence { continued_fraction, did_not_converge, max_terms, negligible, tail_integral }
 import ./saddle_point {
   binomial_gap, ln_bend, ln_binomial_term, ln_gamma_rise, ln_poisson_term, poisson_gap,
@@ -17,13 +17,13 @@ const small_shape = 0.1
 // The probabilities on each side of a point.
 pub data Tails { below: F64, above: F64 }
 
-fn Tails.from_below(below: F64) -> Tails { Tails { below, above: 1.0 - below } }
+pub fn Tails.from_below(below: F64) -> Tails { Tails { below, above: 1.0 - below } }
 
 fn Tails.from_ln_below(ln_below: F64) -> Tails {
   Tails { below: ln_below.exp(), above: -ln_below.expm1() }
 }
 
-fn Tails.mirrored(self) -> Tails { Tails { below: @above, above: @below } }
+pub fn Tails.mirrored(self) -> Tails { Tails { below: @above, above: @below } }
 
 // The tails of a gamma distribution, at a finite x that isn't negative.
 pub fn gamma_tails(shape: F64, x: F64, scale: F64) -> Tails {

@@ -2,7 +2,21 @@
 // These tests try every combination of those, at the points where a series is slowest to converge.
 import distributions { Beta, Binomial, Gamma, Poisson }
 
-const shapes = [1e-300, 1e-17, 0.01, 0.5, 1.0, 2.0, 10.0, 500.0.nextafter(0.0), 500.0, 1e8, 1e15]
+const shapes = [
+  1e-300,
+  1e-17,
+  0.01,
+  0.1.nextafter(0.0),
+  0.1,
+  0.5,
+  1.0,
+  2.0,
+  10.0,
+  500.0.nextafter(0.0),
+  500.0,
+  1e8,
+  1e15,
+]
 
 // The floats at and next to each of these points, in order.
 fn around(points: [F64]) -> List<F64> {
@@ -14,6 +28,10 @@ fn expect_rising(probabilities: [F64]) {
   for i in 1..probabilities.size { expect probabilities[i - 1] <= probabilities[i] + 2e-13 }
 }
 
+fn is_the_rest(upper_tail: F64, cumulative: F64) -> Bool {
+  0.0 <= upper_tail <= 1.0 and (cumulative + upper_tail).is_near(1.0, 1e-15)
+}
+
 test "a gamma's probabilities rise from 0 to 1" {
   for shape in shapes {
     for scale in [1e-290, 1.0, 1e290] {
@@ -22,6 +40,7 @@ test "a gamma's probabilities rise from 0 to 1" {
       points = around(near_peak + [0.0, F64.smallest_normal(), 1.0, F64.max_value()])
       expect points.all(x => gamma.density(x) >= 0.0)
       expect_rising(points.map(x => gamma.cumulative(x)))
+      expect points.all(x => is_the_rest(gamma.upper_tail(x), gamma.cumulative(x)))
     }
   }
 }
@@ -37,6 +56,7 @@ test "a beta's probabilities rise from 0 to 1" {
       beta = Beta(a, b)
       expect beta_points(a, b).all(x => beta.density(x) >= 0.0)
       expect_rising(beta_points(a, b).map(x => beta.cumulative(x)))
+      expect beta_points(a, b).all(x => is_the_rest(beta.upper_tail(x), beta.cumulative(x)))
     }
   }
 }
@@ -65,6 +85,7 @@ test "a Poisson's cumulative probability steps up by the mass" {
     for count in counts_around(mean, Int.max_value()) {
       step = poisson.cumulative(count) - poisson.cumulative(count - 1)
       expect step.is_near(poisson.mass(count), 1e-13)
+      expect is_the_rest(poisson.upper_tail(count), poisson.cumulative(count))
     }
   }
 }
@@ -76,6 +97,7 @@ test "a binomial's cumulative probability steps up by the mass" {
       for count in counts_around(F64(trials) * chance, trials) {
         step = binomial.cumulative(count) - binomial.cumulative(count - 1)
         expect step.is_near(binomial.mass(count), 1e-13)
+        expect is_the_rest(binomial.upper_tail(count), binomial.cumulative(count))
       }
     }
   }

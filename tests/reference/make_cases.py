@@ -2,9 +2,9 @@
 
     python3 make_cases.py [CASES_PER_FAMILY [SEED]] > cases.txt
 
-Each line has a family, two parameters, a point, and the density or mass and the cumulative
-probability there. They come from the textbook formulas at 70 digits, and share no method with the
-package: tails are plain power series, or adaptive integrals where those would be too slow.
+Each line has a family, two parameters, a point, and the density or mass, the cumulative probability
+and the upper tail there. They come from the textbook formulas at 70 digits, and share no method with
+the package: tails are plain power series, or adaptive integrals where those would be too slow.
 """
 import math
 import random
@@ -18,7 +18,7 @@ mp.dps = 70
 def series(ratio):
     """Adds up terms that start at 1, where ratio(n) leads from term n to the next."""
     total, term, n = mpf(0), mpf(1), 0
-    while term > total * mpf(10) ** -65:
+    while term > total * mpf(10) ** (5 - mp.dps):
         total += term
         term *= ratio(n)
         n += 1
@@ -36,8 +36,10 @@ def gamma_tails(a, z):
     constant = loggamma(a)
     ln_density = lambda t: (a - 1) * log(t) - t - constant
     if z < a + 5 and z < 2000:
-        below = exp(ln_density(z)) * z / a * series(lambda n: z / (a + n + 1))
-        return below, 1 - below
+        # The extra digits survive the subtraction from 1.
+        with mp.workdps(400):
+            below = exp(a * log(z) - z - loggamma(a + 1)) * series(lambda n: z / (a + n + 1))
+            return below, 1 - below
     step = 1 / (abs((a - 1) / z - 1) + sqrt(a) / z)
     if z < a:
         below = tail(ln_density, z, -step, z * 0.999)
@@ -76,17 +78,17 @@ def beta_tails(a, b, x):
 
 def exact(family, p, q, x):
     if family == "normal":
-        return npdf(x, p, q), ncdf(x, p, q)
+        return npdf(x, p, q), ncdf(x, p, q), ncdf(-x, -p, q)
     if family == "exponential":
-        return p * exp(-p * x), -expm1(-p * x)
+        return p * exp(-p * x), -expm1(-p * x), exp(-p * x)
     if family == "gamma":
-        return exp(p * log(x / q) - x / q - loggamma(p)) / x, gamma_tails(p, x / q)[0]
+        return exp(p * log(x / q) - x / q - loggamma(p)) / x, *gamma_tails(p, x / q)
     if family == "beta":
-        return exp(ln_beta_density(p, q)(x)), beta_tails(p, q, x)[0]
+        return exp(ln_beta_density(p, q)(x)), *beta_tails(p, q, x)
     if family == "poisson":
-        return exp(x * log(p) - p - loggamma(x + 1)), gamma_tails(x + 1, p)[1]
+        return exp(x * log(p) - p - loggamma(x + 1)), *gamma_tails(x + 1, p)[::-1]
     mass = exp(ln_beta_density(x + 1, p - x + 1)(q)) / (p + 1)
-    return mass, 1 if x == p else beta_tails(x + 1, p - x, q)[1]
+    return mass, *((1, 0) if x == p else beta_tails(x + 1, p - x, q)[::-1])
 
 
 def power(low, high):
@@ -152,6 +154,12 @@ def corners():
     for p in (1, 1000, 10**15):
         for q in (5e-324, 1e-15, 0.5, 1 - 2**-53):
             yield from (("binomial", p, q, x) for x in (0, 1, round(p * q), p - 1, p))
+    # With a small shape, one tail is tiny on both sides of the point where the method changes.
+    for p in (1e-280, 1e-20, 1e-5, 0.099, 0.1):
+        yield from (("gamma", p, 1.0, x) for x in (1e-200, 0.5, 0.999, 1.11, 20.0))
+        for q in (1e-250, 0.05, 3.0, 1e12):
+            for x in (0.9 / (q + 2), 1.2 / (q + 2)):
+                yield from (("beta", p, q, x), ("beta", q, p, 1 - x))
 
 
 def print_case(family, *case):
