@@ -27,5 +27,8 @@ pub type Proportion = supports.Proportion
 // Building a distribution fails with this if a parameter is NaN, infinite or out of range.
 pub type InvalidParameter = parameters.InvalidParameter
 
+// A quantile fails with this if its probability isn't strictly between 0 and 1.
+pub type InvalidProbability = parameters.InvalidProbability
+
 // A draw fails with this if the caller's bits keep being rejected.
 pub type TooManyRejections = bits.TooManyRejections

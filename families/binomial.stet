@@ -1,9 +1,12 @@
 import ../numerics/convergence { did_not_converge }
 import ../numerics/saddle_point { ln_binomial_term }
+import ../numerics/search { Searchable, find_count }
 import ../numerics/tails { Tails, beta_tails }
 import ../sampling/bits { TooManyRejections, advance, first_accepted }
 import ../sampling/counts { Hat, large_mean, try_inversion, was_accepted }
-import ./parameters { InvalidParameter, check_range, max_count }
+import ./parameters {
+  InvalidParameter, InvalidProbability, check_probability, check_range, max_count,
+}
 
 // The number of successes in independent trials that each have the same probability.
 pub type Binomial { pub readonly trials: Int, pub readonly probability: F64, method: Method }
@@ -110,4 +113,20 @@ fn Binomial.tails(self, count: Int) -> Tails {
   // Say that a trial succeeds if its uniform number is below the probability. Then at most count
   // succeed if the (count + 1)th smallest number is above it, and that has this beta distribution.
   beta_tails(F64(count + 1), F64(@trials - count), @probability).mirrored()
+}
+
+Binomial is Searchable {
+  fn tails_at(self, position: u64) -> Tails { @tails(Int(position)) }
+}
+
+// The smallest count whose cumulative probability is at least p, for a p above 0 and below 1.
+pub fn Binomial.quantile(self, p: F64) -> Int fails InvalidProbability uses nothing {
+  check_probability(p)
+  find_count(self, :below(p), @trials)
+}
+
+// The smallest count whose upper tail is at most p, for a p above 0 and below 1.
+pub fn Binomial.upper_quantile(self, p: F64) -> Int fails InvalidProbability uses nothing {
+  check_probability(p)
+  find_count(self, :above(p), @trials)
 }

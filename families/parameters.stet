@@ -1,4 +1,5 @@
-// The ranges that parameters are checked against when a distribution is built.
+// The ranges that parameters are checked against when a distribution is built, and the range of a
+// quantile's probability.
 
 // These leave room for a standard draw, which can be as large as a shape, to be scaled without
 // overflowing.
@@ -27,4 +28,17 @@ pub spec fn InvalidParameter.reports(self, name: Str, value: F64, low: F64, high
 pub fn check_range(name: Str, value: F64, low: F64, high: F64) fails InvalidParameter {
   // The test is written this way around so that a NaN fails it.
   if not (low <= value <= high) { fail InvalidParameter { name, value, low, high } }
+}
+
+// A quantile was asked for with this probability, which isn't strictly between 0 and 1.
+pub data InvalidProbability { value: F64 }
+
+InvalidProbability is Shown {
+  fn text(self) -> Text {
+    "a quantile's probability must be above 0 and below 1, but it is {@value}"
+  }
+}
+
+pub fn check_probability(p: F64) fails InvalidProbability {
+  if not (0.0 < p < 1.0) { fail InvalidProbability { value: p } }
 }

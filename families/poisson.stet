@@ -1,9 +1,12 @@
 import ../numerics/convergence { did_not_converge }
 import ../numerics/saddle_point { ln_poisson_term }
+import ../numerics/search { Searchable, find_count }
 import ../numerics/tails { Tails, gamma_tails }
 import ../sampling/bits { TooManyRejections, advance, first_accepted }
 import ../sampling/counts { Hat, large_mean, try_inversion, was_accepted }
-import ./parameters { InvalidParameter, check_range, max_count }
+import ./parameters {
+  InvalidParameter, InvalidProbability, check_probability, check_range, max_count,
+}
 
 // Up to here an F64 holds every count. Even with the largest mean, the chance of reaching it is far
 // below the smallest F64.
@@ -84,8 +87,25 @@ pub fn Poisson.upper_tail(self, count: Int) -> F64 {
 
 fn Poisson.tails(self, count: Int) -> Tails {
   if count < 0 { return Tails.from_below(0.0) }
+  if count >= last_count { return Tails.from_below(1.0) }
 
   // At most count events happen if the next one, whose time has a gamma distribution, comes after
   // the period.
   gamma_tails(F64(count) + 1.0, @mean, 1.0).mirrored()
+}
+
+Poisson is Searchable {
+  fn tails_at(self, position: u64) -> Tails { @tails(Int(position)) }
+}
+
+// The smallest count whose cumulative probability is at least p, for a p above 0 and below 1.
+pub fn Poisson.quantile(self, p: F64) -> Int fails InvalidProbability uses nothing {
+  check_probability(p)
+  find_count(self, :below(p), last_count)
+}
+
+// The smallest count whose upper tail is at most p, for a p above 0 and below 1.
+pub fn Poisson.upper_quantile(self, p: F64) -> Int fails InvalidProbability uses nothing {
+  check_probability(p)
+  find_count(self, :above(p), last_count)
 }

@@ -1,5 +1,6 @@
 // Sources of bits, and checks that the tests of every distribution share.
 import math
+import random
 
 // Plays back a list of words, over and over.
 pub type Tape { words: List<u64>, pub readonly used: Size = 0 } where not words.is_empty()
@@ -18,6 +19,7 @@ pub fn word_at(fraction: F64) -> u64 {
 
 pub const sample_size = 200_000
 pub const not_finite = [F64.nan(), F64.infinity(), -F64.infinity()]
+pub const invalid_probabilities = not_finite.list() + [0.0, -0.0, 1.0, -0.1, 1.5, -5e-324]
 
 // The SplitMix64 generator, whose output is fixed by its definition.
 pub fn split_mix(state: u64) -> (u64, u64) {
@@ -59,6 +61,23 @@ pub fn for_extreme_bits(use: fn(edit Tape)) {
         }
       }
     }
+  }
+}
+
+// A number whose exponent is uniform, either over its whole range or over the ordinary part of it.
+pub fn anywhere(edit rng: random.Rng, low: F64, high: F64) -> F64 {
+  (from, to) = if rng.chance(0.5) { (low, high) } else { (1e-3, min(high, 1e4)) }
+  (from.ln() + rng.float() * (to.ln() - from.ln())).exp().clamp(low, high)
+}
+
+pub fn any_shape(edit rng: random.Rng) -> F64 { anywhere(edit rng, 1e-300, 1e15) }
+
+// A probability that a quantile accepts, which is often very near 0 or 1.
+pub fn any_probability(edit rng: random.Rng) -> F64 {
+  match rng.below(3) {
+    0 => anywhere(edit rng, 5e-324, 0.5)
+    1 => 1.0 - anywhere(edit rng, 1e-16, 0.5)
+    else => 0.001 + 0.998 * rng.float()
   }
 }
 

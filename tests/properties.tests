@@ -1,17 +1,9 @@
 // Rules that hold for every distribution, tried on parameters from all over their ranges.
 import distributions { Beta, Binomial, Exponential, Gamma, Normal, Poisson }
 import random
-import ./helpers { split_mix }
+import ./helpers { any_shape, anywhere, split_mix }
 
 const rounds = 2000
-
-// A number whose exponent is uniform, either over its whole range or over the ordinary part of it.
-fn anywhere(edit rng: random.Rng, low: F64, high: F64) -> F64 {
-  (from, to) = if rng.chance(0.5) { (low, high) } else { (1e-3, min(high, 1e4)) }
-  (from.ln() + rng.float() * (to.ln() - from.ln())).exp().clamp(low, high)
-}
-
-fn any_shape(edit rng: random.Rng) -> F64 { anywhere(edit rng, 1e-300, 1e15) }
 
 // Takes what a distribution gives at two points, of which the first is no larger.
 fn expect_in_order(density: F64, first: F64, second: F64) {

@@ -1,0 +1,85 @@
+import distributions { Binomial, InvalidProbability, Poisson }
+import random
+import ./helpers { any_probability, anywhere, invalid_probabilities }
+
+const most_trials = 1_000_000_000_000_000
+const extreme_probabilities = [5e-324, 1e-300, 0.5, 0.999, 1.0.nextafter(0.0)]
+
+test "quantiles give staffing levels" {
+  expect Poisson(12.0).quantile(0.95) == 18
+  expect Poisson(12.0).upper_quantile(1e-20) == 56
+  expect Poisson(1e15).quantile(0.5) == 1_000_000_000_000_000
+  expect Binomial(1000, 0.04).quantile(0.99) == 55
+}
+
+test "a quantile goes exactly by the probability that is reported" {
+  poisson = Poisson(12.0)
+  expect poisson.quantile(poisson.cumulative(17)) == 17
+  expect poisson.quantile(poisson.cumulative(17).nextafter(1.0)) == 18
+  expect poisson.upper_quantile(poisson.upper_tail(17)) == 17
+  expect poisson.upper_quantile(poisson.upper_tail(17).nextafter(0.0)) == 18
+}
+
+test "a certain outcome is every quantile" {
+  p = each(extreme_probabilities)
+  expect Poisson(0.0).quantile(p) == 0 and Poisson(0.0).upper_quantile(p) == 0
+
+  trials = each(0, 7, most_trials)
+  for (probability, count) in [(0.0, 0), (-0.0, 0), (1.0, trials)] {
+    binomial = Binomial(trials, probability)
+    expect binomial.quantile(p) == count and binomial.upper_quantile(p) == count
+  }
+}
+
+test "a probability that isn't strictly between 0 and 1 is refused, even for a certain outcome" {
+  p = each(invalid_probabilities)
+  expect Poisson(0.0).quantile(p) fails problem and problem.value.bits() == p.bits()
+  expect Poisson(0.0).upper_quantile(p) fails problem and problem.value.bits() == p.bits()
+  expect Binomial(0, 0.5).quantile(p) fails problem and problem.value.bits() == p.bits()
+  expect Binomial(0, 0.5).upper_quantile(p) fails problem and problem.value.bits() == p.bits()
+}
+
+test "a refusal gives the value" {
+  expect "{InvalidProbability { value: 1.5 }}"
+    == "a quantile's probability must be above 0 and below 1, but it is 1.5"
+}
+
+// The slow way to find a quantile.
+fn count_up(is_reached: fn(Int) -> Bool) -> Int {
+  var count = 0
+  while not is_reached(count) { count += 1 }
+  count
+}
+
+test "a quantile is the first count that reaches the probability, counting up from 0" (seed: u64) {
+  var rng = random.new(seed)
+  poisson = Poisson(anywhere(edit rng, 5e-324, 1e4))
+  binomial = Binomial(rng.below(3000), any_probability(edit rng))
+  for p in extreme_probabilities.list() + [any_probability(edit rng)] {
+    expect poisson.quantile(p) == count_up(count => poisson.cumulative(count) >= p)
+    expect poisson.upper_quantile(p) == count_up(count => poisson.upper_tail(count) <= p)
+    expect binomial.quantile(p) == count_up(count => binomial.cumulative(count) >= p)
+    expect binomial.upper_quantile(p) == count_up(count => binomial.upper_tail(count) <= p)
+  }
+}
+
+// The search finds a count that reaches p where the one before doesn't. That's only the smallest if
+// rounding never makes the reported probabilities turn back, even where they're subnormal.
+fn expect_smallest(found: Int, p: F64, rising: fn(Int) -> F64) {
+  expect rising(found - 1) < p <= rising(found)
+  for count in found - 8..found + 8 { expect rising(count) <= rising(count + 1) }
+}
+
+test "with any parameters, it reaches the probability, and the counts before it don't" (seed: u64) {
+  var rng = random.new(seed)
+  for _ in 0..50 {
+    poisson = Poisson(anywhere(edit rng, 1e-20, 1e15))
+    binomial = Binomial(rng.below(10.pow(rng.below(16)) + 1), any_probability(edit rng))
+    for p in [any_probability(edit rng), anywhere(edit rng, 5e-324, 0.5), 5e-324, 1e-315] {
+      expect_smallest(poisson.quantile(p), p, count => poisson.cumulative(count))
+      expect_smallest(poisson.upper_quantile(p), -p, count => -poisson.upper_tail(count))
+      expect_smallest(binomial.quantile(p), p, count => binomial.cumulative(count))
+      expect_smallest(binomial.upper_quantile(p), -p, count => -binomial.upper_tail(count))
+    }
+  }
+}
