@@ -1,5 +1,6 @@
 import ../numerics/checked_math { std_math_is_wrong }
 import ../numerics/rounding { quotient_is_ordered }
+import ../numerics/tails { Tails }
 import ../sampling/bits { TooManyRejections, advance, first_accepted }
 import ../sampling/ziggurat { try_exponential }
 import ./parameters { InvalidParameter, check_range, max_scale, min_scale }
@@ -58,11 +59,11 @@ pub fn Exponential.density(self, x: F64) -> F64 {
 }
 
 // The probability of a draw that is at most x.
-pub fn Exponential.cumulative(self, x: F64) -> F64 {
-  if x <= 0.0 { 0.0 } else { -(-@rate * x).expm1() }
-}
+pub fn Exponential.cumulative(self, x: F64) -> F64 { @tails(x).below }
 
 // The probability of a draw that is greater than x.
-pub fn Exponential.upper_tail(self, x: F64) -> F64 {
-  if x <= 0.0 { 1.0 } else { (-@rate * x).exp() }
+pub fn Exponential.upper_tail(self, x: F64) -> F64 { @tails(x).above }
+
+fn Exponential.tails(self, x: F64) -> Tails {
+  if x <= 0.0 { Tails.from_below(0.0) } else { Tails.from_ln_below(-@rate * x).mirrored() }
 }

@@ -1,6 +1,7 @@
 import math { tau }
 import ../numerics/checked_math { std_math_is_wrong }
 import ../numerics/rounding { product_is_bounded, sum_is_ordered }
+import ../numerics/tails { Tails }
 import ../sampling/bits { TooManyRejections, advance, first_accepted }
 import ../sampling/ziggurat { try_normal }
 import ./parameters { InvalidParameter, check_range, max_scale, min_scale }
@@ -70,9 +71,15 @@ pub fn Normal.density(self, x: F64) -> F64 {
 }
 
 // The probability of a draw that is at most x.
-pub fn Normal.cumulative(self, x: F64) -> F64 { 0.5 * (-@standardize(x) * root_half).erfc() }
+pub fn Normal.cumulative(self, x: F64) -> F64 { @tails(x).below }
 
 // The probability of a draw that is greater than x.
-pub fn Normal.upper_tail(self, x: F64) -> F64 { 0.5 * (@standardize(x) * root_half).erfc() }
+pub fn Normal.upper_tail(self, x: F64) -> F64 { @tails(x).above }
+
+fn Normal.tails(self, x: F64) -> Tails {
+  z = @standardize(x)
+  on_the_left = Tails.from_below(0.5 * (z.abs() * root_half).erfc())
+  if z < 0.0 { on_the_left } else { on_the_left.mirrored() }
+}
 
 fn Normal.standardize(self, x: F64) -> F64 { (x - @mean) / @standard_deviation }

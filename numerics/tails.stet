@@ -14,13 +14,17 @@ const large_shape = 500.0
 // and subtracting it from 1 would leave few digits. Both tails then come from its logarithm.
 const small_shape = 0.1
 
-// The probabilities on each side of a point.
-pub data Tails { below: F64, above: F64 }
+const ln_half = 0.5.ln()
+
+// The probabilities on each side of a point. One is always found by subtracting the other from 1,
+// so they agree on which side the median is. A search relies on that when it changes tails there.
+pub type Tails { pub readonly below: F64, pub readonly above: F64 }
 
 pub fn Tails.from_below(below: F64) -> Tails { Tails { below, above: 1.0 - below } }
 
-fn Tails.from_ln_below(ln_below: F64) -> Tails {
-  Tails { below: ln_below.exp(), above: -ln_below.expm1() }
+pub fn Tails.from_ln_below(ln_below: F64) -> Tails {
+  if ln_below < ln_half { return Tails.from_below(ln_below.exp()) }
+  Tails.from_below(-ln_below.expm1()).mirrored()
 }
 
 pub fn Tails.mirrored(self) -> Tails { Tails { below: @above, above: @below } }

@@ -50,3 +50,11 @@ test "with a small shape, both of a beta's tails keep their digits" {
   expect is_close(beta_tails(shape, 1.0, x).above, -(shape * x.ln()).expm1(), 1e-13)
   expect is_close(beta_tails(1.0, shape, x).below, -(shape * (-x).log1p()).expm1(), 1e-13)
 }
+
+test "the tails of a logarithm add up to 1, and the smaller keeps its digits" {
+  logarithm = each(-700.0, ln_half.nextafter(-1.0), ln_half, ln_half.nextafter(0.0), -1e-300)
+  tails = Tails.from_ln_below(logarithm)
+  expect max(tails.below, tails.above) == 1.0 - min(tails.below, tails.above)
+  expect is_close(tails.below, logarithm.exp(), 1e-15)
+  expect is_close(tails.above, -logarithm.expm1(), 1e-15)
+}
