@@ -1,10 +1,13 @@
 import ../numerics/checked_math { finite_exp, std_math_is_wrong }
 import ../numerics/convergence { did_not_converge }
 import ../numerics/saddle_point { ln_binomial_term }
+import ../numerics/search { Goal, Searchable, find_number }
 import ../numerics/tails { Tails, beta_tails }
 import ../sampling/bits { TooManyRejections, advance, first_accepted }
 import ../sampling/standard_gamma { StandardGamma }
-import ./parameters { InvalidParameter, check_range, max_count, min_shape }
+import ./parameters {
+  InvalidParameter, InvalidProbability, check_probability, check_range, max_count, min_shape,
+}
 import ./supports { Proportion, largest_proportion, smallest_positive }
 
 // A distribution of proportions. Its mean is alpha / (alpha + beta).
@@ -126,4 +129,20 @@ fn Beta.tails(self, x: F64) -> Tails {
   if x <= 0.0 { return Tails.from_below(0.0) }
   if x >= 1.0 { return Tails.from_below(1.0) }
   beta_tails(@alpha, @beta, x)
+}
+
+Beta is Searchable {
+  fn tails_at(self, position: u64) -> Tails { @tails(F64.from_ordered_bits(position)) }
+}
+
+// The value with probability p at or below it, for a p above 0 and below 1.
+pub fn Beta.quantile(self, p: F64) -> Proportion fails InvalidProbability uses nothing {
+  check_probability(p)
+  find_number(self, Goal.for_quantile(p), smallest_positive, largest_proportion)
+}
+
+// The value with probability p above it, for a p above 0 and below 1.
+pub fn Beta.upper_quantile(self, p: F64) -> Proportion fails InvalidProbability uses nothing {
+  check_probability(p)
+  find_number(self, Goal.for_upper_quantile(p), smallest_positive, largest_proportion)
 }

@@ -1,10 +1,13 @@
 import ../numerics/checked_math { std_math_is_wrong }
 import ../numerics/rounding { quotient_is_ordered }
+import ../numerics/search { Goal, Searchable, find_number }
 import ../numerics/tails { Tails }
 import ../sampling/bits { TooManyRejections, advance, first_accepted }
 import ../sampling/ziggurat { try_exponential }
-import ./parameters { InvalidParameter, check_range, max_scale, min_scale }
-import ./supports { Positive }
+import ./parameters {
+  InvalidParameter, InvalidProbability, check_probability, check_range, max_scale, min_scale,
+}
+import ./supports { Positive, smallest_positive }
 
 // The time until the next of a stream of independent events. Its mean is 1 / rate.
 pub type Exponential { pub readonly rate: F64 }
@@ -66,4 +69,20 @@ pub fn Exponential.upper_tail(self, x: F64) -> F64 { @tails(x).above }
 
 fn Exponential.tails(self, x: F64) -> Tails {
   if x <= 0.0 { Tails.from_below(0.0) } else { Tails.from_ln_below(-@rate * x).mirrored() }
+}
+
+Exponential is Searchable {
+  fn tails_at(self, position: u64) -> Tails { @tails(F64.from_ordered_bits(position)) }
+}
+
+// The value with probability p at or below it, for a p above 0 and below 1.
+pub fn Exponential.quantile(self, p: F64) -> Positive fails InvalidProbability uses nothing {
+  check_probability(p)
+  find_number(self, Goal.for_quantile(p), smallest_positive, F64.max_value())
+}
+
+// The value with probability p above it, for a p above 0 and below 1.
+pub fn Exponential.upper_quantile(self, p: F64) -> Positive fails InvalidProbability uses nothing {
+  check_probability(p)
+  find_number(self, Goal.for_upper_quantile(p), smallest_positive, F64.max_value())
 }

@@ -2,10 +2,14 @@ import ../numerics/checked_math { finite_exp, ln_of_scale, std_math_is_wrong }
 import ../numerics/convergence { did_not_converge }
 import ../numerics/rounding { product_is_bounded, sum_is_ordered }
 import ../numerics/saddle_point { ln_poisson_term }
+import ../numerics/search { Goal, Searchable, find_number }
 import ../numerics/tails { Tails, gamma_tails }
 import ../sampling/bits { TooManyRejections, advance, first_accepted }
 import ../sampling/standard_gamma { StandardGamma }
-import ./parameters { InvalidParameter, check_range, max_count, max_scale, min_scale, min_shape }
+import ./parameters {
+  InvalidParameter, InvalidProbability, check_probability, check_range, max_count, max_scale,
+  min_scale, min_shape,
+}
 import ./supports { Positive, smallest_positive }
 
 // A skewed distribution of positive numbers. Its mean is shape * scale.
@@ -101,4 +105,20 @@ fn Gamma.tails(self, x: F64) -> Tails {
   if x <= 0.0 { return Tails.from_below(0.0) }
   if x == F64.infinity() { return Tails.from_below(1.0) }
   gamma_tails(@shape, x, @scale)
+}
+
+Gamma is Searchable {
+  fn tails_at(self, position: u64) -> Tails { @tails(F64.from_ordered_bits(position)) }
+}
+
+// The value with probability p at or below it, for a p above 0 and below 1.
+pub fn Gamma.quantile(self, p: F64) -> Positive fails InvalidProbability uses nothing {
+  check_probability(p)
+  find_number(self, Goal.for_quantile(p), smallest_positive, F64.max_value())
+}
+
+// The value with probability p above it, for a p above 0 and below 1.
+pub fn Gamma.upper_quantile(self, p: F64) -> Positive fails InvalidProbability uses nothing {
+  check_probability(p)
+  find_number(self, Goal.for_upper_quantile(p), smallest_positive, F64.max_value())
 }

@@ -1,10 +1,13 @@
 import math { tau }
 import ../numerics/checked_math { std_math_is_wrong }
 import ../numerics/rounding { product_is_bounded, sum_is_ordered }
+import ../numerics/search { Goal, Searchable, find_number }
 import ../numerics/tails { Tails }
 import ../sampling/bits { TooManyRejections, advance, first_accepted }
 import ../sampling/ziggurat { try_normal }
-import ./parameters { InvalidParameter, check_range, max_scale, min_scale }
+import ./parameters {
+  InvalidParameter, InvalidProbability, check_probability, check_range, max_scale, min_scale,
+}
 import ./supports { Finite }
 
 const ln_root_tau = 0.5 * tau.ln()
@@ -83,3 +86,29 @@ fn Normal.tails(self, x: F64) -> Tails {
 }
 
 fn Normal.standardize(self, x: F64) -> F64 { (x - @mean) / @standard_deviation }
+
+Normal is Searchable {
+  fn tails_at(self, position: u64) -> Tails { @tails(F64.from_ordered_bits(position)) }
+}
+
+// The value with probability p at or below it, for a p above 0 and below 1.
+pub fn Normal.quantile(self, p: F64) -> Finite fails InvalidProbability uses nothing {
+  check_probability(p)
+  @find(Goal.for_quantile(p))
+}
+
+// The value with probability p above it, for a p above 0 and below 1.
+pub fn Normal.upper_quantile(self, p: F64) -> Finite fails InvalidProbability uses nothing {
+  check_probability(p)
+  @find(Goal.for_upper_quantile(p))
+}
+
+// Both tails round to 0.5 at many numbers around the mean, so a search wouldn't find it exactly.
+// Searching only one side of the mean keeps the other quantiles in order with it.
+fn Normal.find(self, goal: Goal) -> F64 {
+  match goal {
+    :below(p) if p == 0.5 => @mean
+    :below(_) => find_number(self, goal, F64.min_value(), @mean)
+    :above(_) => find_number(self, goal, @mean, F64.max_value())
+  }
+}

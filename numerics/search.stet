@@ -11,6 +11,16 @@ pub trait Searchable { tails_at(self, position: u64) -> Tails }
 // What a quantile has to reach: at least this probability below it, or at most this much above.
 pub type Goal = below(F64) | above(F64)
 
+// These two name the smaller tail, which is the one that has all its digits. From 0.5 up, 1 - p is
+// exact.
+pub fn Goal.for_quantile(p: F64) -> Goal {
+  if p <= 0.5 { :below(p) } else { :above(1.0 - p) }
+}
+
+pub fn Goal.for_upper_quantile(p: F64) -> Goal {
+  if p < 0.5 { :above(p) } else { :below(1.0 - p) }
+}
+
 fn reaches<D: Searchable>(distribution: D, position: u64, goal: Goal) -> Bool {
   tails = distribution.tails_at(position)
   match goal {
@@ -35,4 +45,10 @@ pub fn find_count<D: Searchable>(distribution: D, goal: Goal, last: Int) -> Int 
   require last >= 0
 
   Int(bisect(distribution, goal, 0, u64(last)))
+}
+
+// Searches the F64s from first to last. A number's position is its ordered bits, so this takes at
+// most 64 steps, whatever the scale.
+pub fn find_number<D: Searchable>(distribution: D, goal: Goal, first: F64, last: F64) -> F64 {
+  F64.from_ordered_bits(bisect(distribution, goal, first.ordered_bits(), last.ordered_bits()))
 }
