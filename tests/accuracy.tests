@@ -44,20 +44,62 @@ fn meets_both_bounds(actual: F64, expected: F64) -> Bool {
   0.0 <= actual <= 1.0 and actual.is_near(expected, 1e-13) and keeps_its_digits(actual, expected)
 }
 
-fn is_accurate(line: Str) -> Bool {
+// A distribution, a point, and the exact values there.
+data Case { family: Text, first: F64, second: F64, x: F64, density: F64, below: F64, above: F64 }
+
+fn parse_case(line: Str) -> Case {
   (family, rest) = line.cut(' ')
   numbers = (rest else "").words().filter_map(word => word.to_float())
   [first, second, x, density, below, above] = numbers else panic("a case has six numbers")
-  (actual_density, cumulative, upper_tail) = evaluate(family, first, second, x)
+  Case { family, first, second, x, density, below, above }
+}
 
-  keeps_its_digits(actual_density, density)
-    and meets_both_bounds(cumulative, below)
-    and meets_both_bounds(upper_tail, above)
+fn all_cases() -> List<Case> { cases.utf8_lossy().lines().map(line => parse_case(line)) }
+
+fn Case.is_accurate(self) -> Bool {
+  (density, cumulative, upper_tail) = evaluate(@family, @first, @second, @x)
+  keeps_its_digits(density, @density)
+    and meets_both_bounds(cumulative, @below)
+    and meets_both_bounds(upper_tail, @above)
 }
 
 test "densities, masses and both tails are within the documented errors" {
-  text = cases.utf8_lossy()
-  lines = text.lines()
-  expect lines.size >= 576
-  expect lines.filter(line => not is_accurate(line)) == []
+  expect all_cases().size >= 576
+  expect all_cases().filter(case => not case.is_accurate()) == []
+}
+
+// Returns the quantile of p, and its upper quantile.
+fn Case.quantiles(self, p: F64) -> (F64, F64) {
+  match @family {
+    "normal" => (Normal(@first, @second).quantile(p), Normal(@first, @second).upper_quantile(p))
+    "exponential" => (Exponential(@first).quantile(p), Exponential(@first).upper_quantile(p))
+    "gamma" => (Gamma(@first, @second).quantile(p), Gamma(@first, @second).upper_quantile(p))
+    "beta" => (Beta(@first, @second).quantile(p), Beta(@first, @second).upper_quantile(p))
+    "poisson" => (F64(Poisson(@first).quantile(p)), F64(Poisson(@first).upper_quantile(p)))
+    "binomial" => {
+      binomial = Binomial(whole(@first), @second)
+      (F64(binomial.quantile(p)), F64(binomial.upper_quantile(p)))
+    }
+    else => panic("there's no family named {@family}")
+  }
+}
+
+// A tail that is smaller than the exact one at x, by the documented error, has its quantile further
+// out than x. One that is larger by as much has its quantile further in.
+fn Case.is_between_quantiles(self) -> Bool {
+  tail = min(@below, @above)
+  error = 1e-10 * max(tail, 1e-290)
+  (before, after) = (@x.nextafter(-F64.infinity()), @x.nextafter(F64.infinity()))
+  is_lower = @below <= @above
+
+  (lower, upper) = @quantiles(tail + error)
+  if not (if is_lower { lower >= before } else { upper <= after }) { return false }
+  if tail <= error { return true }
+
+  (outer_lower, outer_upper) = @quantiles(tail - error)
+  if is_lower { outer_lower <= after } else { outer_upper >= before }
+}
+
+test "quantiles are within the documented error" {
+  expect all_cases().filter(case => not case.is_between_quantiles()) == []
 }
