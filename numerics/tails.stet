@@ -20,7 +20,11 @@ const ln_half = 0.5.ln()
 // so they agree on which side the median is. A search relies on that when it changes tails there.
 pub type Tails { pub readonly below: F64, pub readonly above: F64 }
 
-pub fn Tails.from_below(below: F64) -> Tails { Tails { below, above: 1.0 - below } }
+pub fn Tails.from_below(below: F64) -> Tails {
+  // The F64 just under 0.5 also leaves 0.5 above, and then the tails would disagree on the median.
+  above = 1.0 - below
+  Tails { below: if above == 0.5 { 0.5 } else { below }, above }
+}
 
 pub fn Tails.from_ln_below(ln_below: F64) -> Tails {
   if ln_below < ln_half { return Tails.from_below(ln_below.exp()) }

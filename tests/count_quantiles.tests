@@ -20,6 +20,11 @@ test "a quantile goes exactly by the probability that is reported" {
   expect poisson.upper_quantile(poisson.upper_tail(17).nextafter(0.0)) == 18
 }
 
+test "rounding decides a fair coin's median, but never puts the upper one below the lower" {
+  coin = Binomial(2 * each(0..200) + 1, 0.5)
+  expect coin.trials / 2 <= coin.quantile(0.5) <= coin.upper_quantile(0.5) <= coin.trials / 2 + 1
+}
+
 test "a certain outcome is every quantile" {
   p = each(extreme_probabilities)
   expect Poisson(0.0).quantile(p) == 0 and Poisson(0.0).upper_quantile(p) == 0
