@@ -1,7 +1,9 @@
 import ../numerics/checked_math { finite_exp, std_math_is_wrong }
 import ../numerics/convergence { did_not_converge }
 import ../numerics/saddle_point { ln_binomial_term }
-import ../numerics/search { Goal, Searchable, find_number }
+import ../numerics/search {
+  Goal, Searchable, find_number, is_past_quantile, is_past_upper_quantile, just_before, reaches,
+}
 import ../numerics/tails { Tails, beta_tails }
 import ../sampling/bits { TooManyRejections, advance, first_accepted }
 import ../sampling/standard_gamma { StandardGamma }
@@ -137,12 +139,42 @@ Beta is Searchable {
 
 // The value with probability p at or below it, for a p above 0 and below 1.
 pub fn Beta.quantile(self, p: F64) -> Proportion fails InvalidProbability uses nothing {
+  claim succeeds == (0.0 < p < 1.0)
+  claim if fails problem { identical(problem.value, p) }
+  claim if succeeds { 0.0 < result < 1.0 }
+  claim if succeeds and result < largest_proportion and @tails(result) returns tails {
+    is_past_quantile(tails, p)
+  }
+
+  claim if succeeds and result > 5e-324 and @tails(just_before(result)) returns tails {
+    not is_past_quantile(tails, p)
+  }
+
+  claim reaches.calls.size <= 64
+  claim terminates
+  claim never panics except [did_not_converge]
+
   check_probability(p)
   find_number(self, Goal.for_quantile(p), smallest_positive, largest_proportion)
 }
 
 // The value with probability p above it, for a p above 0 and below 1.
 pub fn Beta.upper_quantile(self, p: F64) -> Proportion fails InvalidProbability uses nothing {
+  claim succeeds == (0.0 < p < 1.0)
+  claim if fails problem { identical(problem.value, p) }
+  claim if succeeds { 0.0 < result < 1.0 }
+  claim if succeeds and result < largest_proportion and @tails(result) returns tails {
+    is_past_upper_quantile(tails, p)
+  }
+
+  claim if succeeds and result > 5e-324 and @tails(just_before(result)) returns tails {
+    not is_past_upper_quantile(tails, p)
+  }
+
+  claim reaches.calls.size <= 64
+  claim terminates
+  claim never panics except [did_not_converge]
+
   check_probability(p)
   find_number(self, Goal.for_upper_quantile(p), smallest_positive, largest_proportion)
 }

@@ -1,6 +1,8 @@
 import ../numerics/checked_math { std_math_is_wrong }
 import ../numerics/rounding { quotient_is_ordered }
-import ../numerics/search { Goal, Searchable, find_number }
+import ../numerics/search {
+  Goal, Searchable, find_number, is_past_quantile, is_past_upper_quantile, just_before, reaches,
+}
 import ../numerics/tails { Tails }
 import ../sampling/bits { TooManyRejections, advance, first_accepted }
 import ../sampling/ziggurat { try_exponential }
@@ -77,12 +79,42 @@ Exponential is Searchable {
 
 // The value with probability p at or below it, for a p above 0 and below 1.
 pub fn Exponential.quantile(self, p: F64) -> Positive fails InvalidProbability uses nothing {
+  claim succeeds == (0.0 < p < 1.0)
+  claim if fails problem { identical(problem.value, p) }
+  claim if succeeds { result.is_finite() and result > 0.0 }
+  claim if succeeds and result < F64.max_value() and @tails(result) returns tails {
+    is_past_quantile(tails, p)
+  }
+
+  claim if succeeds and result > 5e-324 and @tails(just_before(result)) returns tails {
+    not is_past_quantile(tails, p)
+  }
+
+  claim reaches.calls.size <= 64
+  claim terminates
+  claim never panics
+
   check_probability(p)
   find_number(self, Goal.for_quantile(p), smallest_positive, F64.max_value())
 }
 
 // The value with probability p above it, for a p above 0 and below 1.
 pub fn Exponential.upper_quantile(self, p: F64) -> Positive fails InvalidProbability uses nothing {
+  claim succeeds == (0.0 < p < 1.0)
+  claim if fails problem { identical(problem.value, p) }
+  claim if succeeds { result.is_finite() and result > 0.0 }
+  claim if succeeds and result < F64.max_value() and @tails(result) returns tails {
+    is_past_upper_quantile(tails, p)
+  }
+
+  claim if succeeds and result > 5e-324 and @tails(just_before(result)) returns tails {
+    not is_past_upper_quantile(tails, p)
+  }
+
+  claim reaches.calls.size <= 64
+  claim terminates
+  claim never panics
+
   check_probability(p)
   find_number(self, Goal.for_upper_quantile(p), smallest_positive, F64.max_value())
 }

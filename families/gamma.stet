@@ -2,7 +2,9 @@ import ../numerics/checked_math { finite_exp, ln_of_scale, std_math_is_wrong }
 import ../numerics/convergence { did_not_converge }
 import ../numerics/rounding { product_is_bounded, sum_is_ordered }
 import ../numerics/saddle_point { ln_poisson_term }
-import ../numerics/search { Goal, Searchable, find_number }
+import ../numerics/search {
+  Goal, Searchable, find_number, is_past_quantile, is_past_upper_quantile, just_before, reaches,
+}
 import ../numerics/tails { Tails, gamma_tails }
 import ../sampling/bits { TooManyRejections, advance, first_accepted }
 import ../sampling/standard_gamma { StandardGamma }
@@ -113,12 +115,42 @@ Gamma is Searchable {
 
 // The value with probability p at or below it, for a p above 0 and below 1.
 pub fn Gamma.quantile(self, p: F64) -> Positive fails InvalidProbability uses nothing {
+  claim succeeds == (0.0 < p < 1.0)
+  claim if fails problem { identical(problem.value, p) }
+  claim if succeeds { result.is_finite() and result > 0.0 }
+  claim if succeeds and result < F64.max_value() and @tails(result) returns tails {
+    is_past_quantile(tails, p)
+  }
+
+  claim if succeeds and result > 5e-324 and @tails(just_before(result)) returns tails {
+    not is_past_quantile(tails, p)
+  }
+
+  claim reaches.calls.size <= 64
+  claim terminates
+  claim never panics except [did_not_converge]
+
   check_probability(p)
   find_number(self, Goal.for_quantile(p), smallest_positive, F64.max_value())
 }
 
 // The value with probability p above it, for a p above 0 and below 1.
 pub fn Gamma.upper_quantile(self, p: F64) -> Positive fails InvalidProbability uses nothing {
+  claim succeeds == (0.0 < p < 1.0)
+  claim if fails problem { identical(problem.value, p) }
+  claim if succeeds { result.is_finite() and result > 0.0 }
+  claim if succeeds and result < F64.max_value() and @tails(result) returns tails {
+    is_past_upper_quantile(tails, p)
+  }
+
+  claim if succeeds and result > 5e-324 and @tails(just_before(result)) returns tails {
+    not is_past_upper_quantile(tails, p)
+  }
+
+  claim reaches.calls.size <= 64
+  claim terminates
+  claim never panics except [did_not_converge]
+
   check_probability(p)
   find_number(self, Goal.for_upper_quantile(p), smallest_positive, F64.max_value())
 }

@@ -1,7 +1,9 @@
 import math { tau }
 import ../numerics/checked_math { std_math_is_wrong }
 import ../numerics/rounding { product_is_bounded, sum_is_ordered }
-import ../numerics/search { Goal, Searchable, find_number }
+import ../numerics/search {
+  Goal, Searchable, find_number, is_past_quantile, is_past_upper_quantile, just_before, reaches,
+}
 import ../numerics/tails { Tails }
 import ../sampling/bits { TooManyRejections, advance, first_accepted }
 import ../sampling/ziggurat { try_normal }
@@ -93,12 +95,50 @@ Normal is Searchable {
 
 // The value with probability p at or below it, for a p above 0 and below 1.
 pub fn Normal.quantile(self, p: F64) -> Finite fails InvalidProbability uses nothing {
+  spec first = if p >= 0.5 { @mean } else { F64.min_value() }
+  spec last = if p <= 0.5 { @mean } else { F64.max_value() }
+
+  claim succeeds == (0.0 < p < 1.0)
+  claim if fails problem { identical(problem.value, p) }
+  claim if succeeds { result.is_finite() and first <= result <= last }
+  claim if p == 0.5 { succeeds and identical(result, @mean) }
+  claim if succeeds and result < last and @tails(result) returns tails {
+    is_past_quantile(tails, p)
+  }
+
+  claim if succeeds and result > first and @tails(just_before(result)) returns tails {
+    not is_past_quantile(tails, p)
+  }
+
+  claim reaches.calls.size <= 64
+  claim terminates
+  claim never panics
+
   check_probability(p)
   @find(Goal.for_quantile(p))
 }
 
 // The value with probability p above it, for a p above 0 and below 1.
 pub fn Normal.upper_quantile(self, p: F64) -> Finite fails InvalidProbability uses nothing {
+  spec first = if p <= 0.5 { @mean } else { F64.min_value() }
+  spec last = if p >= 0.5 { @mean } else { F64.max_value() }
+
+  claim succeeds == (0.0 < p < 1.0)
+  claim if fails problem { identical(problem.value, p) }
+  claim if succeeds { result.is_finite() and first <= result <= last }
+  claim if p == 0.5 { succeeds and identical(result, @mean) }
+  claim if succeeds and result < last and @tails(result) returns tails {
+    is_past_upper_quantile(tails, p)
+  }
+
+  claim if succeeds and result > first and @tails(just_before(result)) returns tails {
+    not is_past_upper_quantile(tails, p)
+  }
+
+  claim reaches.calls.size <= 64
+  claim terminates
+  claim never panics
+
   check_probability(p)
   @find(Goal.for_upper_quantile(p))
 }

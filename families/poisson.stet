@@ -1,6 +1,6 @@
 import ../numerics/convergence { did_not_converge }
 import ../numerics/saddle_point { ln_poisson_term }
-import ../numerics/search { Searchable, find_count }
+import ../numerics/search { Searchable, find_count, reaches }
 import ../numerics/tails { Tails, gamma_tails }
 import ../sampling/bits { TooManyRejections, advance, first_accepted }
 import ../sampling/counts { Hat, large_mean, try_inversion, was_accepted }
@@ -100,12 +100,32 @@ Poisson is Searchable {
 
 // The smallest count whose cumulative probability is at least p, for a p above 0 and below 1.
 pub fn Poisson.quantile(self, p: F64) -> Int fails InvalidProbability uses nothing {
+  claim succeeds == (0.0 < p < 1.0)
+  claim if fails problem { identical(problem.value, p) }
+  claim if succeeds { result >= 0 }
+  claim if succeeds and @cumulative(result) returns reached { reached >= p }
+  claim if succeeds and @cumulative(result - 1) returns short { not (short >= p) }
+
+  claim reaches.calls.size <= 64
+  claim terminates
+  claim never panics except [did_not_converge]
+
   check_probability(p)
   find_count(self, :below(p), last_count)
 }
 
 // The smallest count whose upper tail is at most p, for a p above 0 and below 1.
 pub fn Poisson.upper_quantile(self, p: F64) -> Int fails InvalidProbability uses nothing {
+  claim succeeds == (0.0 < p < 1.0)
+  claim if fails problem { identical(problem.value, p) }
+  claim if succeeds { result >= 0 }
+  claim if succeeds and @upper_tail(result) returns reached { reached <= p }
+  claim if succeeds and @upper_tail(result - 1) returns short { not (short <= p) }
+
+  claim reaches.calls.size <= 64
+  claim terminates
+  claim never panics except [did_not_converge]
+
   check_probability(p)
   find_count(self, :above(p), last_count)
 }

@@ -21,18 +21,46 @@ pub fn Goal.for_upper_quantile(p: F64) -> Goal {
   if p < 0.5 { :above(p) } else { :below(1.0 - p) }
 }
 
-fn reaches<D: Searchable>(distribution: D, position: u64, goal: Goal) -> Bool {
-  tails = distribution.tails_at(position)
-  match goal {
+pub fn Goal.is_met_by(self, tails: Tails) -> Bool {
+  match self {
     :below(p) => tails.below >= p
     :above(p) => tails.above <= p
   }
 }
 
+// These two say, for claims, whether a point with these tails is at or past the quantile of p, and
+// the upper quantile. They're written apart from Goal, so that a slip there can't hide in both.
+pub spec fn is_past_quantile(tails: Tails, p: F64) -> Bool {
+  if p > 0.5 { tails.above <= 1.0 - p } else { tails.below >= p }
+}
+
+pub spec fn is_past_upper_quantile(tails: Tails, p: F64) -> Bool {
+  if p >= 0.5 { tails.below >= 1.0 - p } else { tails.above <= p }
+}
+
+// The F64 before a finite x, where -0 comes before 0.
+pub fn just_before(x: F64) -> F64 { F64.from_ordered_bits(x.ordered_bits() -% 1) }
+
+// This is the only place where a search works out a probability, so its calls count the work.
+pub fn reaches<D: Searchable>(distribution: D, position: u64, goal: Goal) -> Bool {
+  goal.is_met_by(distribution.tails_at(position))
+}
+
 // Returns the position at which the goal comes to be reached, or `last` if it doesn't before that.
-fn bisect<D: Searchable>(distribution: D, goal: Goal, first: u64, last: u64) -> u64 {
+inline fn bisect<D: Searchable>(distribution: D, goal: Goal, first: u64, last: u64) -> u64 {
+  require first <= last
+  claim first <= result <= last
+  claim result == last or goal.is_met_by(distribution.tails_at(result))
+  claim result == first or not goal.is_met_by(distribution.tails_at(result - 1))
+
   var low = first, high = last
-  while low < high {
+  for steps in 0..64 {
+    invariant first <= low <= high <= last
+    invariant high == last or goal.is_met_by(distribution.tails_at(high))
+    invariant low == first or not goal.is_met_by(distribution.tails_at(low - 1))
+    invariant high - low < 1 << (64 - steps)
+
+    if low == high { break }
     middle = low + (high - low) / 2
     if reaches(distribution, middle, goal) { high = middle } else { low = middle + 1 }
   }

@@ -19,6 +19,7 @@ const ln_half = 0.5.ln()
 // The probabilities on each side of a point. One is always found by subtracting the other from 1,
 // so they agree on which side the median is. A search relies on that when it changes tails there.
 pub type Tails { pub readonly below: F64, pub readonly above: F64 }
+  claim (@below >= 0.5) == (@above <= 0.5) and (@below <= 0.5) == (@above >= 0.5)
 
 pub fn Tails.from_below(below: F64) -> Tails {
   // The F64 just under 0.5 also leaves 0.5 above, and then the tails would disagree on the median.
