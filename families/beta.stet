@@ -2,7 +2,8 @@ import ../numerics/checked_math { finite_exp, std_math_is_wrong }
 import ../numerics/convergence { did_not_converge }
 import ../numerics/saddle_point { ln_binomial_term }
 import ../numerics/search {
-  Goal, Searchable, find_number, is_past_quantile, is_past_upper_quantile, just_before, reaches,
+  Goal, Searchable, find_number, is_past_quantile, is_past_upper_quantile, just_before, number_at,
+  numbers_keep_order, reaches,
 }
 import ../numerics/tails { Tails, beta_tails }
 import ../sampling/bits { TooManyRejections, advance, first_accepted }
@@ -134,7 +135,7 @@ fn Beta.tails(self, x: F64) -> Tails {
 }
 
 Beta is Searchable {
-  fn tails_at(self, position: u64) -> Tails { @tails(F64.from_ordered_bits(position)) }
+  fn tails_at(self, position: Int) -> Tails { @tails(number_at(position)) }
 }
 
 // The value with probability p at or below it, for a p above 0 and below 1.
@@ -177,4 +178,14 @@ pub fn Beta.upper_quantile(self, p: F64) -> Proportion fails InvalidProbability 
 
   check_probability(p)
   find_number(self, Goal.for_upper_quantile(p), smallest_positive, largest_proportion)
+}
+
+// An interval never comes out backwards, however close its probabilities are.
+pub proof fn quantiles_are_in_order(beta: Beta, p: F64, q: F64) {
+  require 0.0 < p <= q < 1.0
+  claim if beta.quantile(p) returns x and beta.quantile(q) returns y { x <= y }
+  claim if beta.upper_quantile(p) returns x and beta.upper_quantile(q) returns y { x >= y }
+  claim if p <= 0.5 and beta.quantile(p) returns x and beta.upper_quantile(p) returns y { x <= y }
+
+  numbers_keep_order(beta, p, q, smallest_positive, largest_proportion)
 }

@@ -1,6 +1,6 @@
 import ../numerics/convergence { did_not_converge }
 import ../numerics/saddle_point { ln_binomial_term }
-import ../numerics/search { Searchable, find_count, reaches }
+import ../numerics/search { Searchable, bisect, bisection_keeps_order, reaches }
 import ../numerics/tails { Tails, beta_tails }
 import ../sampling/bits { TooManyRejections, advance, first_accepted }
 import ../sampling/counts { Hat, large_mean, try_inversion, was_accepted }
@@ -116,7 +116,7 @@ fn Binomial.tails(self, count: Int) -> Tails {
 }
 
 Binomial is Searchable {
-  fn tails_at(self, position: u64) -> Tails { @tails(Int(position)) }
+  fn tails_at(self, count: Int) -> Tails { @tails(count) }
 }
 
 // The smallest count whose cumulative probability is at least p, for a p above 0 and below 1.
@@ -132,7 +132,7 @@ pub fn Binomial.quantile(self, p: F64) -> Int fails InvalidProbability uses noth
   claim never panics except [did_not_converge]
 
   check_probability(p)
-  find_count(self, :below(p), @trials)
+  bisect(self, :below(p), 0, @trials)
 }
 
 // The smallest count whose upper tail is at most p, for a p above 0 and below 1.
@@ -148,5 +148,19 @@ pub fn Binomial.upper_quantile(self, p: F64) -> Int fails InvalidProbability use
   claim never panics except [did_not_converge]
 
   check_probability(p)
-  find_count(self, :above(p), @trials)
+  bisect(self, :above(p), 0, @trials)
+}
+
+// An interval never comes out backwards, however close its probabilities are.
+pub proof fn quantiles_are_in_order(binomial: Binomial, p: F64, q: F64) {
+  require 0.0 < p <= q < 1.0
+  claim if binomial.quantile(p) returns x and binomial.quantile(q) returns y { x <= y }
+  claim if binomial.upper_quantile(p) returns x and binomial.upper_quantile(q) returns y { x >= y }
+  claim if p <= 0.5 and binomial.quantile(p) returns x and binomial.upper_quantile(p) returns y {
+    x <= y
+  }
+
+  bisection_keeps_order(binomial, :below(p), :below(q), 0, binomial.trials)
+  bisection_keeps_order(binomial, :above(q), :above(p), 0, binomial.trials)
+  bisection_keeps_order(binomial, :below(p), :above(p), 0, binomial.trials)
 }

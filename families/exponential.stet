@@ -1,7 +1,8 @@
 import ../numerics/checked_math { std_math_is_wrong }
 import ../numerics/rounding { quotient_is_ordered }
 import ../numerics/search {
-  Goal, Searchable, find_number, is_past_quantile, is_past_upper_quantile, just_before, reaches,
+  Goal, Searchable, find_number, is_past_quantile, is_past_upper_quantile, just_before, number_at,
+  numbers_keep_order, reaches,
 }
 import ../numerics/tails { Tails }
 import ../sampling/bits { TooManyRejections, advance, first_accepted }
@@ -74,7 +75,7 @@ fn Exponential.tails(self, x: F64) -> Tails {
 }
 
 Exponential is Searchable {
-  fn tails_at(self, position: u64) -> Tails { @tails(F64.from_ordered_bits(position)) }
+  fn tails_at(self, position: Int) -> Tails { @tails(number_at(position)) }
 }
 
 // The value with probability p at or below it, for a p above 0 and below 1.
@@ -117,4 +118,21 @@ pub fn Exponential.upper_quantile(self, p: F64) -> Positive fails InvalidProbabi
 
   check_probability(p)
   find_number(self, Goal.for_upper_quantile(p), smallest_positive, F64.max_value())
+}
+
+// An interval never comes out backwards, however close its probabilities are.
+pub proof fn quantiles_are_in_order(exponential: Exponential, p: F64, q: F64) {
+  require 0.0 < p <= q < 1.0
+  claim if exponential.quantile(p) returns x and exponential.quantile(q) returns y { x <= y }
+  claim if exponential.upper_quantile(p) returns x and exponential.upper_quantile(q) returns y {
+    x >= y
+  }
+
+  claim if p <= 0.5
+      and exponential.quantile(p) returns x
+      and exponential.upper_quantile(p) returns y {
+    x <= y
+  }
+
+  numbers_keep_order(exponential, p, q, smallest_positive, F64.max_value())
 }

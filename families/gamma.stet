@@ -3,7 +3,8 @@ import ../numerics/convergence { did_not_converge }
 import ../numerics/rounding { product_is_bounded, sum_is_ordered }
 import ../numerics/saddle_point { ln_poisson_term }
 import ../numerics/search {
-  Goal, Searchable, find_number, is_past_quantile, is_past_upper_quantile, just_before, reaches,
+  Goal, Searchable, find_number, is_past_quantile, is_past_upper_quantile, just_before, number_at,
+  numbers_keep_order, reaches,
 }
 import ../numerics/tails { Tails, gamma_tails }
 import ../sampling/bits { TooManyRejections, advance, first_accepted }
@@ -110,7 +111,7 @@ fn Gamma.tails(self, x: F64) -> Tails {
 }
 
 Gamma is Searchable {
-  fn tails_at(self, position: u64) -> Tails { @tails(F64.from_ordered_bits(position)) }
+  fn tails_at(self, position: Int) -> Tails { @tails(number_at(position)) }
 }
 
 // The value with probability p at or below it, for a p above 0 and below 1.
@@ -153,4 +154,14 @@ pub fn Gamma.upper_quantile(self, p: F64) -> Positive fails InvalidProbability u
 
   check_probability(p)
   find_number(self, Goal.for_upper_quantile(p), smallest_positive, F64.max_value())
+}
+
+// An interval never comes out backwards, however close its probabilities are.
+pub proof fn quantiles_are_in_order(gamma: Gamma, p: F64, q: F64) {
+  require 0.0 < p <= q < 1.0
+  claim if gamma.quantile(p) returns x and gamma.quantile(q) returns y { x <= y }
+  claim if gamma.upper_quantile(p) returns x and gamma.upper_quantile(q) returns y { x >= y }
+  claim if p <= 0.5 and gamma.quantile(p) returns x and gamma.upper_quantile(p) returns y { x <= y }
+
+  numbers_keep_order(gamma, p, q, smallest_positive, F64.max_value())
 }

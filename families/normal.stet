@@ -2,7 +2,8 @@ import math { tau }
 import ../numerics/checked_math { std_math_is_wrong }
 import ../numerics/rounding { product_is_bounded, sum_is_ordered }
 import ../numerics/search {
-  Goal, Searchable, find_number, is_past_quantile, is_past_upper_quantile, just_before, reaches,
+  Goal, Searchable, find_number, is_past_quantile, is_past_upper_quantile, just_before, number_at,
+  numbers_keep_order, reaches,
 }
 import ../numerics/tails { Tails }
 import ../sampling/bits { TooManyRejections, advance, first_accepted }
@@ -90,7 +91,7 @@ fn Normal.tails(self, x: F64) -> Tails {
 fn Normal.standardize(self, x: F64) -> F64 { (x - @mean) / @standard_deviation }
 
 Normal is Searchable {
-  fn tails_at(self, position: u64) -> Tails { @tails(F64.from_ordered_bits(position)) }
+  fn tails_at(self, position: Int) -> Tails { @tails(number_at(position)) }
 }
 
 // The value with probability p at or below it, for a p above 0 and below 1.
@@ -151,4 +152,17 @@ fn Normal.find(self, goal: Goal) -> F64 {
     :below(_) => find_number(self, goal, F64.min_value(), @mean)
     :above(_) => find_number(self, goal, @mean, F64.max_value())
   }
+}
+
+// An interval never comes out backwards, however close its probabilities are.
+pub proof fn quantiles_are_in_order(normal: Normal, p: F64, q: F64) {
+  require 0.0 < p <= q < 1.0
+  claim if normal.quantile(p) returns x and normal.quantile(q) returns y { x <= y }
+  claim if normal.upper_quantile(p) returns x and normal.upper_quantile(q) returns y { x >= y }
+  claim if p <= 0.5 and normal.quantile(p) returns x and normal.upper_quantile(p) returns y {
+    x <= y
+  }
+
+  numbers_keep_order(normal, p, q, F64.min_value(), normal.mean)
+  numbers_keep_order(normal, p, q, normal.mean, F64.max_value())
 }

@@ -1,6 +1,6 @@
 import ../numerics/convergence { did_not_converge }
 import ../numerics/saddle_point { ln_poisson_term }
-import ../numerics/search { Searchable, find_count, reaches }
+import ../numerics/search { Searchable, bisect, bisection_keeps_order, reaches }
 import ../numerics/tails { Tails, gamma_tails }
 import ../sampling/bits { TooManyRejections, advance, first_accepted }
 import ../sampling/counts { Hat, large_mean, try_inversion, was_accepted }
@@ -95,7 +95,7 @@ fn Poisson.tails(self, count: Int) -> Tails {
 }
 
 Poisson is Searchable {
-  fn tails_at(self, position: u64) -> Tails { @tails(Int(position)) }
+  fn tails_at(self, count: Int) -> Tails { @tails(count) }
 }
 
 // The smallest count whose cumulative probability is at least p, for a p above 0 and below 1.
@@ -111,7 +111,7 @@ pub fn Poisson.quantile(self, p: F64) -> Int fails InvalidProbability uses nothi
   claim never panics except [did_not_converge]
 
   check_probability(p)
-  find_count(self, :below(p), last_count)
+  bisect(self, :below(p), 0, last_count)
 }
 
 // The smallest count whose upper tail is at most p, for a p above 0 and below 1.
@@ -127,5 +127,19 @@ pub fn Poisson.upper_quantile(self, p: F64) -> Int fails InvalidProbability uses
   claim never panics except [did_not_converge]
 
   check_probability(p)
-  find_count(self, :above(p), last_count)
+  bisect(self, :above(p), 0, last_count)
+}
+
+// An interval never comes out backwards, however close its probabilities are.
+pub proof fn quantiles_are_in_order(poisson: Poisson, p: F64, q: F64) {
+  require 0.0 < p <= q < 1.0
+  claim if poisson.quantile(p) returns x and poisson.quantile(q) returns y { x <= y }
+  claim if poisson.upper_quantile(p) returns x and poisson.upper_quantile(q) returns y { x >= y }
+  claim if p <= 0.5 and poisson.quantile(p) returns x and poisson.upper_quantile(p) returns y {
+    x <= y
+  }
+
+  bisection_keeps_order(poisson, :below(p), :below(q), 0, last_count)
+  bisection_keeps_order(poisson, :above(q), :above(p), 0, last_count)
+  bisection_keeps_order(poisson, :below(p), :above(p), 0, last_count)
 }

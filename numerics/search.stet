@@ -3,10 +3,19 @@
 // Rounding makes a computed tail waver, so a search that began from an estimate could put two close
 // quantiles in the wrong order. This one always begins from the same range. Two searches then try
 // the same points until they disagree, and from there each keeps to its own side of that point.
+part search_order
+
 import ./tails { Tails }
 
 // A distribution whose values have positions, in the same order as the values.
-pub trait Searchable { tails_at(self, position: u64) -> Tails }
+pub trait Searchable { tails_at(self, position: Int) -> Tails }
+
+// A count is its own position. The F64s are numbered in order, from -0 at -1 and 0 at 0.
+fn position_of(x: F64) -> Int { Int(i128(x.ordered_bits()) + Int.min_value()) }
+
+pub fn number_at(position: Int) -> F64 {
+  F64.from_ordered_bits(u64(i128(position) - Int.min_value()))
+}
 
 // What a quantile has to reach: at least this probability below it, or at most this much above.
 pub type Goal = below(F64) | above(F64)
@@ -42,16 +51,17 @@ pub spec fn is_past_upper_quantile(tails: Tails, p: F64) -> Bool {
 pub fn just_before(x: F64) -> F64 { F64.from_ordered_bits(x.ordered_bits() -% 1) }
 
 // This is the only place where a search works out a probability, so its calls count the work.
-pub fn reaches<D: Searchable>(distribution: D, position: u64, goal: Goal) -> Bool {
+pub fn reaches<D: Searchable>(distribution: D, position: Int, goal: Goal) -> Bool {
   goal.is_met_by(distribution.tails_at(position))
 }
 
 // Returns the position at which the goal comes to be reached, or `last` if it doesn't before that.
-inline fn bisect<D: Searchable>(distribution: D, goal: Goal, first: u64, last: u64) -> u64 {
+pub fn bisect<D: Searchable>(distribution: D, goal: Goal, first: Int, last: Int) -> Int {
   require first <= last
   claim first <= result <= last
   claim result == last or goal.is_met_by(distribution.tails_at(result))
   claim result == first or not goal.is_met_by(distribution.tails_at(result - 1))
+  claim result == bisected(distribution, goal, first, last)
 
   var low = first, high = last
   for steps in 0..64 {
@@ -59,24 +69,20 @@ inline fn bisect<D: Searchable>(distribution: D, goal: Goal, first: u64, last: u
     invariant high == last or goal.is_met_by(distribution.tails_at(high))
     invariant low == first or not goal.is_met_by(distribution.tails_at(low - 1))
     invariant high - low < 1 << (64 - steps)
+    invariant bisected(distribution, goal, low, high) == bisected(distribution, goal, first, last)
 
     if low == high { break }
-    middle = low + (high - low) / 2
+    middle = halfway(low, high)
     if reaches(distribution, middle, goal) { high = middle } else { low = middle + 1 }
   }
 
   low
 }
 
-// Searches the counts from 0 to last. A count is its own position.
-pub fn find_count<D: Searchable>(distribution: D, goal: Goal, last: Int) -> Int {
-  require last >= 0
+// Rounds down. The two positions can be further apart than the largest Int.
+fn halfway(low: Int, high: Int) -> Int { Int((i128(low) + high) >> 1) }
 
-  Int(bisect(distribution, goal, 0, u64(last)))
-}
-
-// Searches the F64s from first to last. A number's position is its ordered bits, so this takes at
-// most 64 steps, whatever the scale.
+// Searches the F64s from first to last, in at most 64 steps whatever their scale.
 pub fn find_number<D: Searchable>(distribution: D, goal: Goal, first: F64, last: F64) -> F64 {
-  F64.from_ordered_bits(bisect(distribution, goal, first.ordered_bits(), last.ordered_bits()))
+  number_at(bisect(distribution, goal, position_of(first), position_of(last)))
 }
