@@ -1,7 +1,13 @@
 # Notes
 
 ## Open questions
-None.
+- Is it enough that a quantile meets its error, where that can't tell an end of the support from the
+  middle? A beta whose shapes are both below about 1e-13 has nearly all its probability at the two
+  ends, and its cumulative probability is level between them, to within rounding. For a p within
+  about 1e-13 of that level, relatively, every value meets the error, and rounding picks one. So the
+  median of `Beta(1e-20, 1e-20)` is 5e-324 and not 0.5, and an answer that would round to 0 or 1 may
+  come out in between. The alternative is arithmetic with more digits than an F64 has, just for that
+  level.
 
 ## Rules that must always hold
 1. A parameter that is NaN, infinite or out of range is refused when I build the distribution, and
@@ -31,6 +37,9 @@ None.
   draw a plausible 0.0406 every time, and a 32-bit generator does much the same.
 - The density at an end of the support is its limit from inside. That is infinite for a gamma or
   beta shape below 1, and a density that is too large for an F64 is infinite too.
+- A continuous quantile is the F64 at which its probability is reached, which needn't be the nearest
+  to the exact answer. So `Normal(1e20, 1).quantile(0.6)` is the F64 after the mean.
+- A quantile refuses an invalid probability even if the outcome is certain.
 - A draw that fails leaves the state after the last word that it read, so the next one gets new bits.
 - Even a certain outcome, such as a Poisson mean of 0, reads one word.
 - If several parameters are invalid, the first is the one that's reported.

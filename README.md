@@ -1,7 +1,7 @@
 # distributions
 Normal, exponential, gamma, beta, Poisson and binomial distributions for Stet. Each turns your random
-bits into draws, and gives its density or mass and its cumulative probability. The package keeps no
-state and uses no ports, so the same bits always give the same draw.
+bits into draws, and gives its density or mass, the probability in each tail, and its quantiles. The
+package keeps no state and uses no ports, so the same bits always give the same draw.
 
 Add it with `stet add DIR stats/distributions`, where DIR is this folder.
 
@@ -22,9 +22,12 @@ fn main() {
   arrivals = Poisson(mean: 12.0)
   Console.print("{arrivals.draw(edit state, split_mix)} customers came this hour")
   Console.print("At most 15 come with probability {arrivals.cumulative(15).to_fixed(3)}")
+  Console.print("Staff for {arrivals.quantile(0.95)} to cover 95% of hours")  // 18
 
   conversion = Beta(alpha: 41.0, beta: 961.0)
   Console.print("A plausible rate is {conversion.draw(edit state, split_mix).to_fixed(3)}")
+  (low, high) = (conversion.quantile(0.025), conversion.upper_quantile(0.025))
+  Console.print("The 95% interval is {low.to_fixed(3)} to {high.to_fixed(3)}")  // 0.030 to 0.054
 }
 ```
 demo/main.stet simulates a queue and an online experiment.
@@ -49,6 +52,8 @@ You can read the parameters back as fields.
 | `density(x)` or `mass(count)` | Is 0 outside the support. |
 | `cumulative(x)` | The probability of a draw that is at most x. |
 | `upper_tail(x)` | The probability of a draw that is greater than x. Use it in place of `1 - cumulative(x)`, which loses the digits of a tiny one. |
+| `quantile(p)` | The value with probability p at or below it. |
+| `upper_quantile(p)` | The value with probability p above it, even for a p such as 1e-20. |
 
 - **All 64 bits must be uniform,** since the low ones choose a ziggurat's layer. Join two words of a
   32-bit generator.
@@ -61,15 +66,32 @@ You can read the parameters back as fields.
 On one x86-64 core with SplitMix64, a normal or exponential draw took 4 to 7 ns, and a gamma or beta
 12 to 65 ns. A count took 12 to 35 ns with a small or a large mean, and up to 150 ns just above 10.
 
+## Quantiles
+- **p must be strictly between 0 and 1.** Anything else, including NaN, fails with
+  `InvalidProbability`, which gives the value. Every other p gets a finite answer inside the support.
+  One that would round to 0, or for a beta to 1, is the nearest F64 inside, as a draw is. NOTES.md has
+  the one exception, for a beta whose shapes are both below about 1e-13.
+- **For a Poisson or binomial,** the quantile is the smallest count whose `cumulative` is at least p,
+  and the upper quantile is the smallest whose `upper_tail` is at most p. Both go exactly by what
+  those calls return, so rounding decides a textbook tie, such as a fair coin's median.
+- **A larger p never gives a smaller quantile, or a larger upper quantile,** however close the two are.
+- Both quantiles of 0.5 for a normal are exactly its mean. A certain outcome is every quantile.
+
+A quantile reads no random bits, and works out at most 64 probabilities whatever the parameters are.
+On the same kind of core, one took 3 to 50 µs.
+
 ## Accuracy
 Over the whole range of parameters:
 - A cumulative probability or an upper tail is within **1e-13** of the exact one.
 - Those two, a density and a mass have a relative error below **1e-11**, so tiny values keep their
   digits. For a value below 1e-290, the error is below 1e-301.
+- For a quantile of a normal, exponential, gamma or beta, take the smaller of the two tails, p or
+  1 - p. Somewhere within two F64s of the answer, the exact tail matches it to a relative error of
+  **1e-10**. For a tail below 1e-290, it matches to within 1e-300.
 
-These are measured and not proved. The worst errors in over 100,000 cases, against mpmath, were 7e-15
-and 8e-13. Draws use uniform numbers of 52 bits, so tails rarer than about 1e-16 aren't followed
-exactly.
+These are measured and not proved. Against mpmath, the worst errors for the first two were 7e-15 and
+8e-13, in over 150,000 cases, of which 50,000 had upper tails. For 9,000 quantiles it was 2e-13. Draws
+use uniform numbers of 52 bits, so tails rarer than about 1e-16 aren't followed exactly.
 
 ## What's proved, and what isn't
 **Proved:**
@@ -84,12 +106,22 @@ exactly.
   its parts was. Which attempts are accepted is only tested.
 - A count is the one that the accepted attempt gave, and a normal or exponential draw is that
   attempt's value, scaled and shifted. For a gamma or beta, that's only tested.
-- The density, mass and cumulative probability of a gamma, beta, Poisson or binomial always end, and
-  can panic only if a series or continued fraction doesn't converge.
+- The density, mass, cumulative probability and upper tail of a gamma, beta, Poisson or binomial
+  always end, and can panic only if a series or continued fraction doesn't converge.
+- Both quantiles refuse exactly the p that aren't strictly between 0 and 1, and give the value. An
+  answer is finite and inside the support. They work out at most 64 probabilities and end, and can
+  panic only in that same way, which a normal or exponential can't.
+- A count's quantile reaches p, by the probabilities that the package reports, and the count before
+  it doesn't. The same goes for its upper quantile.
+- For the other four, the answer reaches the smaller tail, as the package works it out, and the F64
+  before it doesn't. At an end of the range that's searched, only the inner side is covered. That's
+  the first or last F64 of the support, or a normal's mean.
+- A larger p never gives a smaller quantile or a larger upper quantile. For a p up to 0.5, the
+  quantile is never above the upper quantile. Both are a normal's mean at 0.5.
 
 The proofs about `draw` are for an Int as the state, and any `next` that returns. `draw` is proved to
-return only what `draw_from` gave it. The compiler also checks that building and drawing use no
-port, so a draw depends on nothing but the parameters and the bits.
+return only what `draw_from` gave it. The compiler also checks that building, drawing and
+quantiles use no port, so a draw depends on nothing but the parameters and the bits.
 
 **Checked on every call,** with a panic if it's false:
 - That `ln` and `exp` give roughly the right answer wherever a draw's range depends on them, as in
@@ -104,10 +136,13 @@ port, so a draw depends on nothing but the parameters and the bits.
   can't show, tests check the ziggurats' areas, the rejection bounds, which candidates are accepted,
   each count's share of the words under inversion, and that counts reach tails of 1e-15.
 - The errors above, against mpmath, and against sums of the masses and integrals of the densities.
-  Nothing is proved about the value of a density, a mass or a cumulative probability.
+  Nothing is proved about the value of a density, a mass, a cumulative probability or an upper tail.
+- No count further down reaches p either, so that a count's quantile is the smallest. That needs the
+  reported probabilities never to turn back from one count to the next.
 - A draw's average number of words, for means and shapes up to 1e15. It's below 1.05 for a normal or
   exponential, 3 for a count, 2.2 for a gamma and 4.5 for a beta. With a shape below 1, the last two
   are 3.2 and 6.6.
 - A draw fails only after 128 rejections, and leaves the state after the last word that it read.
-- A certain outcome, such as a Poisson mean of 0, is always the one that's drawn.
+- A certain outcome, such as a Poisson mean of 0, is always the one that's drawn, and is every
+  quantile.
 - A seed's draws don't change from one version to the next, which checksums of 320,000 of them pin.
