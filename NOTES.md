@@ -1,13 +1,7 @@
 # Notes
 
 ## Open questions
-- Is it enough that a quantile meets its error, where that can't tell an end of the support from the
-  middle? A beta whose shapes are both below about 1e-13 has nearly all its probability at the two
-  ends, and its cumulative probability is level between them, to within rounding. For a p within
-  about 1e-13 of that level, relatively, every value meets the error, and rounding picks one. So the
-  median of `Beta(1e-20, 1e-20)` is 5e-324 and not 0.5, and an answer that would round to 0 or 1 may
-  come out in between. The alternative is arithmetic with more digits than an F64 has, just for that
-  level.
+None.
 
 ## Rules that must always hold
 1. A parameter that is NaN, infinite or out of range is refused when I build the distribution, and
@@ -24,6 +18,10 @@
 8. Whatever probability I give, I get a finite value inside the support or a refusal, and never a
    hang. Only a probability that isn't strictly between 0 and 1 is refused.
 9. A larger probability never gives me a smaller quantile or a larger upper quantile.
+10. A draw between limits is never outside them, and with uniform bits such draws follow the
+    distribution between them, however narrow the limits are or however far out in a tail.
+11. Limits that are NaN, backwards or leave nothing to draw are refused before any bits are read,
+    with an error that gives both. All other limits are accepted.
 
 ## Other rules
 - A density, a cumulative probability or an upper tail at NaN is NaN. At an infinity it's the limit
@@ -41,5 +39,7 @@
   to the exact answer. So `Normal(1e20, 1).quantile(0.6)` is the F64 after the mean.
 - A quantile refuses an invalid probability even if the outcome is certain.
 - A draw that fails leaves the state after the last word that it read, so the next one gets new bits.
-- Even a certain outcome, such as a Poisson mean of 0, reads one word.
+- Even a certain outcome, such as a Poisson mean of 0 or equal limits on a count, reads one word.
+- A normal draw between limits is cut off first and rounded to an F64 afterward. So where the limits
+  are only a few F64s apart, each limit gets just the chance on its inner side.
 - If several parameters are invalid, the first is the one that's reported.

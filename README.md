@@ -69,8 +69,12 @@ On one x86-64 core with SplitMix64, a normal or exponential draw took 4 to 7 ns,
 ## Quantiles
 - **p must be strictly between 0 and 1.** Anything else, including NaN, fails with
   `InvalidProbability`, which gives the value. Every other p gets a finite answer inside the support.
-  One that would round to 0, or for a beta to 1, is the nearest F64 inside, as a draw is. NOTES.md has
-  the one exception, for a beta whose shapes are both below about 1e-13.
+  One that would round to 0, or for a beta to 1, is the nearest F64 inside, as a draw is.
+- **For a beta whose shapes are both below about 1e-13, a quantile only meets its error.** Nearly all
+  the probability is at the two ends, and `cumulative` is level between them, to within rounding. For
+  a p within about 1e-13 of that level, relatively, every value meets the error, and rounding picks
+  one. So the median of `Beta(1e-20, 1e-20)` is 5e-324 and not 0.5, and an answer that would round to
+  0 or 1 may come out in between.
 - **For a Poisson or binomial,** the quantile is the smallest count whose `cumulative` is at least p,
   and the upper quantile is the smallest whose `upper_tail` is at most p. Both go exactly by what
   those calls return, so rounding decides a textbook tie, such as a fair coin's median.
