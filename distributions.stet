@@ -30,5 +30,8 @@ pub type InvalidParameter = parameters.InvalidParameter
 // A quantile fails with this if its probability isn't strictly between 0 and 1.
 pub type InvalidProbability = parameters.InvalidProbability
 
+// A normal draw between limits fails with this if they are NaN, backwards or equal.
+pub type InvalidLimits = parameters.InvalidLimits
+
 // A draw fails with this if the caller's bits keep being rejected.
 pub type TooManyRejections = bits.TooManyRejections

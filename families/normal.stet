@@ -1,3 +1,4 @@
+import hint
 import math { tau }
 import ../numerics/checked_math { std_math_is_wrong }
 import ../numerics/rounding { product_is_bounded, sum_is_ordered }
@@ -6,10 +7,12 @@ import ../numerics/search {
   numbers_keep_order, reaches,
 }
 import ../numerics/tails { Tails }
+import ../sampling/between { ordinary_tries, try_normal_curve }
 import ../sampling/bits { TooManyRejections, advance, first_accepted }
 import ../sampling/ziggurat { try_normal }
 import ./parameters {
-  InvalidParameter, InvalidProbability, check_probability, check_range, max_scale, min_scale,
+  InvalidLimits, InvalidParameter, InvalidProbability, check_probability, check_range, max_scale,
+  min_scale,
 }
 import ./supports { Finite }
 
@@ -68,6 +71,44 @@ pub fn Normal.draw_from(self, bits: fn() -> u64) -> Finite fails TooManyRejectio
   proof sum_is_ordered(@mean, offset, max_scale, 1e292)
   proof sum_is_ordered(-max_scale, -1e292, @mean, offset)
   @mean + offset
+}
+
+// Draws a number, given that it's from low to high. Either limit may be infinite, and low has to be
+// below high. `state` and `next` are as for `draw`, and a refusal leaves `state` alone.
+pub fn Normal.draw_between<State: Owned>(
+  self,
+  low: F64,
+  high: F64,
+  edit state: State,
+  next: fn(State) -> (u64, State),
+) -> Finite fails InvalidLimits | TooManyRejections uses nothing {
+  @draw_between_from(low, high, () => advance(edit state, next))
+}
+
+// The same as `draw_between`, for a generator that changes its own state.
+pub fn Normal.draw_between_from(self, low: F64, high: F64, bits: fn() -> u64) -> Finite
+    fails InvalidLimits | TooManyRejections uses nothing {
+  // The test is written this way around so that a NaN fails it.
+  if not (low < high) { fail InvalidLimits { low, high } }
+
+  first_accepted(() => {
+    for _ in 0..ordinary_tries {
+      if @try_inside(low, high, bits) is some(x) { return some(x) }
+    }
+
+    // Or the curve is set up ahead of the loop, which doubles a usual draw's time.
+    hint.cold_path()
+    try_normal_curve(bits, @mean, @standard_deviation, low, high)
+  })
+}
+
+// Makes one attempt at an ordinary draw, and keeps it if it's from low to high.
+inline fn Normal.try_inside(self, low: F64, high: F64, bits: fn() -> u64) -> F64? {
+  offset = @standard_deviation * (try try_normal(bits))
+  x = @mean + offset
+
+  // The offset is tested too, or a value from outside could round to a limit and pile up there.
+  if low - @mean <= offset <= high - @mean and low <= x <= high { x } else { none }
 }
 
 pub fn Normal.density(self, x: F64) -> F64 {

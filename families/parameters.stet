@@ -1,5 +1,5 @@
-// The ranges that parameters are checked against when a distribution is built, and the range of a
-// quantile's probability.
+// The ranges that parameters are checked against when a distribution is built, and the refusals of
+// a quantile's probability and a draw's limits.
 
 // These leave room for a standard draw, which can be as large as a shape, to be scaled without
 // overflowing.
@@ -41,4 +41,11 @@ InvalidProbability is Shown {
 
 pub fn check_probability(p: F64) fails InvalidProbability {
   if not (0.0 < p < 1.0) { fail InvalidProbability { value: p } }
+}
+
+// A normal draw was asked for between these limits, which are NaN, backwards or equal.
+pub data InvalidLimits { low: F64, high: F64 }
+
+InvalidLimits is Shown {
+  fn text(self) -> Text { "there is nothing to draw from {@low} to {@high}" }
 }

@@ -98,3 +98,9 @@ pub fn integral(low: F64, high: F64, density: fn(F64) -> F64) -> F64 {
 pub fn is_close(actual: F64, expected: F64, error: F64) -> Bool {
   actual == expected or actual.is_near(expected, error * expected.abs())
 }
+
+// Whether this many draws of a sample are the expected share of it, to within four standard errors.
+pub fn is_share(count: Int, share: F64) -> Bool {
+  size = F64(sample_size)
+  (F64(count) / size).is_near(share, 4.0 * (share * (1.0 - share) / size).sqrt())
+}

@@ -1,0 +1,186 @@
+import distributions { InvalidLimits, Normal, TooManyRejections }
+import random
+import ./fit { continuous_misfit, misfit_limit }
+import ./helpers { anywhere, for_extreme_bits, is_share, mean_words, sample_size, split_mix }
+
+const infinity = F64.infinity()
+
+fn sample(normal: Normal, low: F64, high: F64) -> List<F64> {
+  var state: u64 = 2027
+  draws: List<F64> =
+    List.filled_by(sample_size, _ => F64(normal.draw_between(low, high, edit state, split_mix)))
+  expect draws.all(x => low <= x <= high)
+  draws
+}
+
+fn mean(draws: [F64]) -> F64 { draws.sum() / F64(draws.size) }
+
+// Each mean may be off by about four standard errors.
+test "a service time is never negative, and doesn't pile up at 0" {
+  draws = sample(Normal(5.0, 3.0), 0.0, infinity)
+  expect mean(draws).is_near(5.313, 0.025)
+  expect is_share(draws.count(x => x <= 1.0), 0.0456)
+}
+
+test "a standard normal between two limits, and between none" {
+  (low, high, expected, share) = each((-1.0, 2.0, 0.2296, 0.417), (-infinity, infinity, 0.0, 0.5))
+  draws = sample(Normal(0.0, 1.0), low, high)
+  expect mean(draws).is_near(expected, 0.009)
+  expect is_share(draws.count(x => x <= 0.0), share)
+}
+
+test "limits that are NaN, backwards or equal are refused before any bits are read" {
+  (low, high) = each(
+    (2.0, 1.0),
+    (1.0, 1.0),
+    (F64.nan(), 1.0),
+    (0.0, F64.nan()),
+    (-0.0, 0.0),
+    (infinity, infinity),
+    (-infinity, -infinity),
+    (infinity, -infinity),
+  )
+  normal = Normal(0.0, 1.0)
+  var state: u64 = 7
+  expect normal.draw_between_from(low, high, () => panic("read a word")) fails InvalidLimits { .. }
+  _ = normal.draw_between(low, high, edit state, split_mix) catch InvalidLimits(problem) {
+    expect problem.low.bits() == low.bits() and problem.high.bits() == high.bits()
+    expect "{problem}" == "there is nothing to draw from {low} to {high}"
+    expect state == 7
+    return
+  }
+
+  panic("the limits were accepted")
+}
+
+test "a seed gives the same draws on every run, by both ways of supplying bits" {
+  normal = Normal(5.0, 3.0)
+  var state: u64 = 2027, other: u64 = 2027, checksum: u64 = 0
+  for (low, high) in [(0.0, infinity), (4.0, 4.5), (-infinity, -30.0)] {
+    for _ in 0..1000 {
+      x = normal.draw_between(low, high, edit state, split_mix)
+      expect x == normal.draw_between_from(low, high, () => {
+        (word, after) = split_mix(other)
+        other = after
+        word
+      })
+
+      expect state == other
+      checksum = split_mix(checksum ^ x.bits()).0
+    }
+  }
+
+  expect checksum == 4_982_403_766_039_063_691
+}
+
+fn misfit(normal: Normal, low: F64, high: F64, cumulative: fn(F64) -> F64) -> F64 {
+  continuous_misfit(
+    sample_size,
+    (edit rng) => normal.draw_between_from(low, high, () => rng.next()),
+    cumulative,
+  )
+}
+
+test "draws follow the distribution between wide, narrow and distant limits, on either side" {
+  (from, to) = each(
+    (-1.01, 1.5),
+    (-0.99, infinity),
+    (-0.9, 0.9),
+    (-0.1, 0.4),
+    (0.0, infinity),
+    (1.0, 1.000001),
+    (2.0, 3.0),
+    (6.0, infinity),
+    (35.0, 35.05),
+  )
+  normal = Normal(5.0, 3.0)
+
+  (low, high) = (5.0 + 3.0 * from, 5.0 + 3.0 * to)
+  (all, beyond) = (normal.upper_tail(low), normal.upper_tail(high))
+  expect misfit(normal, low, high, x => (all - normal.upper_tail(x)) / (all - beyond))
+    < misfit_limit
+
+  (left, right) = (5.0 - 3.0 * to, 5.0 - 3.0 * from)
+  (before, up_to) = (normal.cumulative(left), normal.cumulative(right))
+  expect misfit(normal, left, right, x => (normal.cumulative(x) - before) / (up_to - before))
+    < misfit_limit
+}
+
+// At z deviations from the mean, the tail falls by a factor of e in every 1 / z deviations.
+test "where the tail's probability underflows, draws fall away from the limit exponentially" {
+  (gap, deviation) = each((1e4, 1.0), (1e20, 1.0), (1e290, 1e100), (1e290, 1e-10))
+  scale = deviation * (deviation / gap)
+  expect misfit(Normal(-gap, deviation), 0.0, infinity, x => -(-x / scale).expm1()) < misfit_limit
+  expect misfit(Normal(gap, deviation), -scale, 0.0, x => (x / scale + 1.0).expm1() / 1.0.expm1())
+    < misfit_limit
+}
+
+test "limits that are too close for the density to change give uniform draws" {
+  normal = each(Normal(5.0, 3.0), Normal(0.0, 1e290), Normal(-1e290, 1e290))
+  width = each(1e-20, 1e-300)
+  expect misfit(normal, 0.0, width, x => x / width) < misfit_limit
+}
+
+test "values from outside don't round to a limit and pile up there" {
+  // The F64s here are 2 apart, so the low limit stands for 0 to 1 deviations, out of 0 to 2.
+  draws = sample(Normal(1e16, 1.0), 1e16, 1e16 + 2.0)
+  expect is_share(draws.count(x => x == 1e16), 0.7152)
+  expect is_share(sample(Normal(0.0, 1.0), 0.0, 5e-324).count(x => x == 0.0), 0.5)
+}
+
+const corners = [
+  -infinity,
+  F64.min_value(),
+  -1e290,
+  -1.0,
+  0.0,
+  5e-324,
+  1e290,
+  F64.max_value(),
+  infinity,
+]
+
+test "at the corners of the ranges, uniform bits always give a draw, in few words" {
+  normal = Normal(each(-1e290, 0.0, 1e290), each(1e-290, 1.0, 1e290))
+  for at, low in corners {
+    for high in corners[at + 1..] {
+      expect mean_words((edit source) => {
+        expect low <= normal.draw_between_from(low, high, () => source.next()) <= high
+      }) < 7.0
+    }
+  }
+}
+
+test "so they do for parameters and limits from all over their ranges" (seed: u64) {
+  var rng = random.new(seed)
+  for _ in 0..2000 {
+    normal = Normal(with_any_sign(edit rng, 1e290), anywhere(edit rng, 1e-290, 1e290))
+    low = with_any_sign(edit rng, 1e308)
+    high = max(low + anywhere(edit rng, 5e-324, 1e308), low.nextafter(infinity))
+    expect low <= normal.draw_between_from(low, high, () => rng.next()) <= high
+  }
+}
+
+fn with_any_sign(edit rng: random.Rng, most: F64) -> F64 {
+  anywhere(edit rng, 5e-324, most) * if rng.chance(0.5) { 1.0 } else { -1.0 }
+}
+
+test "extreme bits give finite draws between the limits" {
+  normal = each(Normal(0.0, 1.0), Normal(-1e290, 1e-290), Normal(1e290, 1e290))
+  (low, high) = each((-infinity, -0.1), (0.1, 0.3), (F64.max_value(), infinity))
+  for_extreme_bits((edit tape) => {
+    x = normal.draw_between_from(low, high, () => tape.next()) catch TooManyRejections(_) { return }
+    expect x.is_finite() and low <= x <= high
+  })
+}
+
+test "a stuck source fails after 128 attempts, and the state is after the last word" {
+  var used = 0
+  expect Normal(5.0, 3.0).draw_between(
+    9.0,
+    infinity,
+    edit used,
+    n => (u64.max_value(), n + 1),
+  ) fails TooManyRejections {}
+  expect used == 128 * 8
+}
