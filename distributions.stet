@@ -33,5 +33,8 @@ pub type InvalidProbability = parameters.InvalidProbability
 // A normal draw between limits fails with this if they are NaN, backwards or equal.
 pub type InvalidLimits = parameters.InvalidLimits
 
+// A Poisson draw between limits fails with this if they hold no count that can happen.
+pub type InvalidCountLimits = parameters.InvalidCountLimits
+
 // A draw fails with this if the caller's bits keep being rejected.
 pub type TooManyRejections = bits.TooManyRejections

@@ -7,7 +7,7 @@ import ../numerics/search {
   numbers_keep_order, reaches,
 }
 import ../numerics/tails { Tails }
-import ../sampling/between { ordinary_tries, try_normal_curve }
+import ../sampling/between { normal_tries, try_normal_curve }
 import ../sampling/bits { TooManyRejections, advance, first_accepted }
 import ../sampling/ziggurat { try_normal }
 import ./parameters {
@@ -92,7 +92,7 @@ pub fn Normal.draw_between_from(self, low: F64, high: F64, bits: fn() -> u64) ->
   if not (low < high) { fail InvalidLimits { low, high } }
 
   first_accepted(() => {
-    for _ in 0..ordinary_tries {
+    for _ in 0..normal_tries {
       if @try_inside(low, high, bits) is some(x) { return some(x) }
     }
 

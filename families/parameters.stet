@@ -49,3 +49,10 @@ pub data InvalidLimits { low: F64, high: F64 }
 InvalidLimits is Shown {
   fn text(self) -> Text { "there is nothing to draw from {@low} to {@high}" }
 }
+
+// A Poisson draw was asked for between these limits, which hold no count that can happen.
+pub data InvalidCountLimits { low: Int, high: Int }
+
+InvalidCountLimits is Shown {
+  fn text(self) -> Text { "there is no count to draw from {@low} to {@high}" }
+}

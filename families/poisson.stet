@@ -1,11 +1,14 @@
+import hint
 import ../numerics/convergence { did_not_converge }
 import ../numerics/saddle_point { ln_poisson_term }
 import ../numerics/search { Searchable, bisect, bisection_keeps_order, reaches }
 import ../numerics/tails { Tails, gamma_tails }
+import ../sampling/between { poisson_tries, try_poisson_curve }
 import ../sampling/bits { TooManyRejections, advance, first_accepted }
 import ../sampling/counts { Hat, large_mean, try_inversion, was_accepted }
 import ./parameters {
-  InvalidParameter, InvalidProbability, check_probability, check_range, max_count,
+  InvalidCountLimits, InvalidParameter, InvalidProbability, check_probability, check_range,
+  max_count,
 }
 
 // Up to here an F64 holds every count. Even with the largest mean, the chance of reaching it is far
@@ -54,10 +57,49 @@ pub fn Poisson.draw_from(self, bits: fn() -> u64) -> Int fails TooManyRejections
   claim if succeeds { result >= 0 }
   claim if succeeds { was_accepted(result) }
 
-  first_accepted(() => match @method {
+  first_accepted(() => @try_draw(bits))
+}
+
+inline fn Poisson.try_draw(self, bits: fn() -> u64) -> Int? {
+  match @method {
     :inversion(mass_at_zero) =>
       try_inversion(bits(), mass_at_zero, last_count, count => @mean / (count + 1.0))
     :rejection(hat) => hat.try_draw(bits, last_count, count => ln_poisson_term(count, @mean, 1.0))
+  }
+}
+
+// Draws a count, given that it's from low to high. The limits have to hold a count that can happen,
+// however rarely. `state` and `next` are as for `draw`, and a refusal leaves `state` alone.
+pub fn Poisson.draw_between<State: Owned>(
+  self,
+  low: Int,
+  high: Int,
+  edit state: State,
+  next: fn(State) -> (u64, State),
+) -> Int fails InvalidCountLimits | TooManyRejections uses nothing {
+  @draw_between_from(low, high, () => advance(edit state, next))
+}
+
+// The same as `draw_between`, for a generator that changes its own state.
+pub fn Poisson.draw_between_from(self, low: Int, high: Int, bits: fn() -> u64) -> Int
+    fails InvalidCountLimits | TooManyRejections uses nothing {
+  // These are the least and the greatest counts between the limits that can happen.
+  first = max(low, 0)
+  last = if @mean == 0.0 { min(high, 0) } else { high }
+  if first > last { fail InvalidCountLimits { low, high } }
+
+  if first == last {
+    _ = bits()  // A certain outcome reads one word, as it does in `draw`.
+    return first
+  }
+
+  first_accepted(() => {
+    for _ in 0..poisson_tries {
+      if @try_draw(bits) is some(count) and first <= count <= last { return some(count) }
+    }
+
+    hint.cold_path()  // Or the curve is set up ahead of the loop, for every draw.
+    try_poisson_curve(bits, @mean, first, last)
   })
 }
 

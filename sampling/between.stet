@@ -4,11 +4,13 @@
 // narrow or distant ones. So an attempt ends with a candidate from an exponential curve that covers
 // the distribution between the limits. Whichever of the two is accepted follows the distribution
 // there, and so a mixture of them does too.
+import ../numerics/saddle_point { ln_poisson_term }
 import ./bits { uniform }
 
-// The ordinary draws that an attempt begins with. With this many, limits that hold 90% of the
-// probability need the curve once in 1000 draws.
-pub const ordinary_tries = 3
+// The ordinary draws that an attempt begins with, which are as many as fit in its 12 words. Limits
+// that hold 90% of the probability need the curve at most about once in 1000 draws.
+pub const normal_tries = 3
+pub const poisson_tries = 5
 
 // Turns a word into a distance from 0 to width, whose density falls as e^(-rate * distance). Either
 // may be infinite. Rounding can take the distance just past the width.
@@ -42,4 +44,41 @@ pub fn try_normal_curve(bits: fn() -> u64, mean: F64, deviation: F64, low: F64, 
   miss = distance / deviation - touch
   is_under = uniform(bits()) < (-0.5 * miss * miss).exp()
   if is_under and low <= x <= high and x.is_finite() { x } else { none }
+}
+
+// Makes one attempt at a Poisson count from low to high, for a mean above 0.
+//
+// The curve changes by a factor of mean / touch from each count to the next. The masses divided by
+// that are in proportion to those of a Poisson whose mean is `touch`, which lies between the
+// limits. So nothing underflows or loses its digits, however unlikely the limits are.
+pub fn try_poisson_curve(bits: fn() -> u64, mean: F64, low: Int, high: Int) -> Int? {
+  require 0 <= low < high
+
+  touch = poisson_touch(mean, F64(low), F64(high))
+  is_falling = touch >= mean
+  rate = ((touch - mean).abs() / min(touch, mean)).log1p()
+  distance = falling_distance(bits(), rate, F64(high - low) + 1.0)
+  steps = try distance.floor().to_int(0, high - low)
+  count = if is_falling { low + steps } else { high - steps }
+
+  ln_peak = ln_poisson_term(touch.floor(), touch, 1.0)
+  if uniform(bits()).ln() <= ln_poisson_term(F64(count), touch, 1.0) - ln_peak {
+    count
+  } else {
+    none
+  }
+}
+
+// Any point above 0 would give exact draws. To waste few candidates, this is about their average:
+// that of a curve that runs on for ever from the nearer limit, or else the middle of the limits.
+fn poisson_touch(mean: F64, low: F64, high: F64) -> F64 {
+  middle = 0.5 * (low + high)
+  if middle >= mean {
+    // This solves (touch - low) * (touch - mean) = mean.
+    min(0.5 * (low + mean + ((low - mean) * (low - mean) + 4.0 * mean).sqrt()), middle)
+  } else {
+    // This solves (high - touch) * (mean - touch) = touch.
+    root = ((mean - high) * (mean - high) + 2.0 * (mean + high) + 1.0).sqrt()
+    max(2.0 * high * mean / (high + mean + 1.0 + root), middle)
+  }
 }

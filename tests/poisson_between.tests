@@ -1,0 +1,180 @@
+import distributions { InvalidCountLimits, Poisson, TooManyRejections }
+import random
+import ./fit { count_misfit, misfit_limit }
+import ./helpers { anywhere, for_extreme_bits, is_share, mean_words, sample_size, split_mix }
+
+const most = Int.max_value()
+
+// Expects these shares of the counts from `first` up, and no other count.
+fn expect_shares(poisson: Poisson, low: Int, high: Int, first: Int, shares: [F64]) {
+  var state: u64 = 2027, tally = List.filled(shares.size, 0)
+  for _ in 0..sample_size {
+    tally[poisson.draw_between(low, high, edit state, split_mix) - first] += 1
+  }
+
+  for at, share in shares { expect is_share(tally[at], share) }
+}
+
+test "a party's size is from 1 to 6" {
+  expect_shares(Poisson(2.5), 1, 6, 1, [0.2271, 0.2838, 0.2365, 0.1478, 0.0739, 0.0308])
+}
+
+test "a negative low limit cuts off nothing" {
+  expect_shares(Poisson(2.5), each(-5, Int.min_value()), 3, 0, [0.1084, 0.2709, 0.3386, 0.2822])
+}
+
+test "limits that hold one count give it, and read one word" (word: u64) {
+  (mean, low, high, count) = each(
+    (2.5, 2, 2, 2),
+    (0.0, 0, 5, 0),
+    (-0.0, -1, most, 0),
+    (1e15, -3, 0, 0),
+    (2.5, most, most, most),
+  )
+  var used = 0
+  expect Poisson(mean).draw_between(low, high, edit used, n => (word, n + 1)) == count
+  expect used == 1
+}
+
+test "limits that hold no possible count are refused before any bits are read" {
+  (mean, low, high) = each(
+    (2.5, 5, 4),
+    (2.5, -3, -1),
+    (2.5, -1, -1),
+    (2.5, most, Int.min_value()),
+    (0.0, 1, 5),
+    (-0.0, 1, 1),
+  )
+  poisson = Poisson(mean)
+  var state: u64 = 7
+  expect poisson.draw_between_from(low, high, () => panic("read a word")) fails InvalidCountLimits {
+    ..,
+  }
+
+  _ = poisson.draw_between(low, high, edit state, split_mix) catch InvalidCountLimits(problem) {
+    expect problem.low == low and problem.high == high
+    expect "{problem}" == "there is no count to draw from {low} to {high}"
+    expect state == 7
+    return
+  }
+
+  panic("the limits were accepted")
+}
+
+test "a seed gives the same draws on every run, by both ways of supplying bits" {
+  var state: u64 = 2027, other: u64 = 2027, checksum: u64 = 0
+  for (mean, low, high) in [(2.5, 1, 6), (2.5, 20, most), (1e6, 0, 990_000)] {
+    poisson = Poisson(mean)
+    for _ in 0..1000 {
+      count = poisson.draw_between(low, high, edit state, split_mix)
+      expect count == poisson.draw_between_from(low, high, () => {
+        (word, after) = split_mix(other)
+        other = after
+        word
+      })
+
+      expect state == other
+      checksum = split_mix(checksum ^ u64(count)).0
+    }
+  }
+
+  expect checksum == 6_662_842_522_457_471_497
+}
+
+// The misfit of the draws' distances above `origin`.
+fn misfit(poisson: Poisson, low: Int, high: Int, origin: Int, cumulative: fn(Int) -> F64) -> F64 {
+  count_misfit(
+    sample_size,
+    (edit rng) => poisson.draw_between_from(low, high, () => rng.next()) - origin,
+    cumulative,
+  )
+}
+
+// The model multiplies each mass by mean / count to get the next, so it needs no tail and works
+// where those underflow. The counts that it leaves out are far too rare to be drawn.
+test "draws keep the counts' relative chances, however unlikely the limits are" {
+  (mean, low, high, first) = each(
+    (5e-324, 1, most, 1),
+    (0.01, 1, 6, 1),
+    (2.5, 0, 1, 0),
+    (2.5, 2, 3, 2),
+    (2.5, 3, most, 3),
+    (2.5, 300, 400, 300),
+    (9.9, 0, 8, 0),
+    (10.0, 9, 11, 9),
+    (100.0, 0, 5, 0),
+    (1e4, 9000, 9030, 9000),
+    (1e6, 0, 500_000, 499_970),
+    (1e15, 10.pow(15) - 5, 10.pow(15) + 5, 10.pow(15) - 5),
+    (1e15, 0, 10.pow(14), 10.pow(14) - 15),
+    (1e15, 2 * 10.pow(15), most, 2 * 10.pow(15)),
+    (1e15, 10.pow(16) + 1, most, 10.pow(16) + 1),
+    (1e15, most - 1, most, most - 1),
+  )
+  var totals: List<F64> = [0.0], mass = 1.0
+  for step in 0..=min(high - first, 50) {
+    totals.push(totals[step] + mass)
+    mass *= mean / (F64(first) + F64(step + 1))
+  }
+
+  whole = totals[totals.size - 1]
+  expect misfit(Poisson(mean), low, high, first, step => totals[step + 1] / whole) < misfit_limit
+}
+
+test "with a large mean, draws follow the tails between the limits, on either side" {
+  poisson = Poisson(each(2000.5, 1e15))
+  (from, to) = each((-0.3, 0.4), (0.0, 40.0), (2.0, 3.0), (20.0, 40.0))
+  at = [from, to, -to, -from].map(z => {
+    (poisson.mean + z * poisson.mean.sqrt()).to_int() else panic("a count fits in an Int")
+  })
+
+  (all, beyond) = (poisson.upper_tail(at[0] - 1), poisson.upper_tail(at[1]))
+  expect misfit(poisson, at[0], at[1], 0, k => (all - poisson.upper_tail(k)) / (all - beyond))
+    < misfit_limit
+
+  (before, up_to) = (poisson.cumulative(at[2] - 1), poisson.cumulative(at[3]))
+  expect misfit(poisson, at[2], at[3], 0, k => (poisson.cumulative(k) - before) / (up_to - before))
+    < misfit_limit
+}
+
+const corners = [Int.min_value(), 0, 1, 10, 10.pow(15), 1 << 53, most - 1, most]
+
+test "at the corners of the ranges, uniform bits always give a draw, in few words" {
+  poisson = Poisson(each(5e-324, 1.0, 9.999, 10.0, 1e15))
+  for at, low in corners {
+    for high in corners[at + 1..] {
+      expect mean_words((edit source) => {
+        expect max(low, 0) <= poisson.draw_between_from(low, high, () => source.next()) <= high
+      }) < 16.0
+    }
+  }
+}
+
+test "so they do for means and limits from all over their ranges" (seed: u64) {
+  var rng = random.new(seed)
+  for _ in 0..2000 {
+    poisson = Poisson(anywhere(edit rng, 5e-324, 1e15))
+    low = rng.below(1 << rng.below(63))
+    high = low + rng.below(1 << rng.below(63))
+    expect low <= poisson.draw_between_from(low, high, () => rng.next()) <= high
+  }
+}
+
+test "extreme bits give counts between the limits" {
+  poisson = Poisson(each(5e-324, 2.5, 1e15))
+  (low, high) = each((1, 6), (-1, 1), (20, most), (most - 1, most))
+  for_extreme_bits((edit tape) => {
+    count = poisson.draw_between_from(low, high, () => tape.next()) catch TooManyRejections(_) {
+      return
+    }
+
+    expect max(low, 0) <= count <= high
+  })
+}
+
+test "a stuck source fails after 128 attempts, and the state is after the last word" {
+  var used = 0
+  expect Poisson(2.5)
+    .draw_between(1, 6, edit used, n => (u64.max_value(), n + 1)) fails TooManyRejections {}
+  expect used == 128 * 7
+}
