@@ -56,8 +56,32 @@ fn measure() -> Map<Text, F64> {
   misfits
 }
 
+// Each pair of limits gets a mixture of ordinary draws and the curve's, or else the curve's alone.
+fn measure_between_limits(edit misfits: Map<Text, F64>) {
+  normal = Normal(0.0, 1.0)
+  for (low, high) in [(-0.5, 0.7), (8.0, F64.infinity())] {
+    (all, beyond) = (normal.upper_tail(low), normal.upper_tail(high))
+    misfits["normal from {low} to {high}"] = continuous_misfit(
+      size,
+      (edit rng) => normal.draw_between_from(low, high, () => rng.next()),
+      x => (all - normal.upper_tail(x)) / (all - beyond),
+    )
+  }
+
+  for (mean, low, high) in [(2.5, 4, 12), (1e15, 10.pow(15) + 10.pow(8), Int.max_value())] {
+    poisson = Poisson(mean)
+    (all, beyond) = (poisson.upper_tail(low - 1), poisson.upper_tail(high))
+    misfits["Poisson {mean} from {low} to {high}"] = count_misfit(
+      size,
+      (edit rng) => poisson.draw_between_from(low, high, () => rng.next()),
+      count => (all - poisson.upper_tail(count)) / (all - beyond),
+    )
+  }
+}
+
 fn main() -> u8 {
-  misfits = measure()
+  var misfits = measure()
+  measure_between_limits(edit misfits)
   for name, misfit in misfits {
     Console.print("{name}: {misfit.to_fixed(2)} standard errors")
   }
