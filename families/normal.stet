@@ -82,12 +82,33 @@ pub fn Normal.draw_between<State: Owned>(
   edit state: State,
   next: fn(State) -> (u64, State),
 ) -> Finite fails InvalidLimits | TooManyRejections uses nothing {
+  claim (fails InvalidLimits) == (low.is_nan() or high.is_nan() or low >= high)
+  claim if fails InvalidLimits(problem) {
+    identical(problem.low, low) and identical(problem.high, high)
+  }
+
+  claim if fails InvalidLimits(_) { advance never called and identical(state, old state) }
+  claim if succeeds { result.is_finite() and low <= result <= high }
+  claim if succeeds { last Normal.draw_between_from returned x and x == result }
+  claim advance.calls.size <= 1536  // No source can make it read more words.
+  claim if succeeds { advance called }
+  claim terminates
+  claim never panics except [std_math_is_wrong]
+
   @draw_between_from(low, high, () => advance(edit state, next))
 }
 
 // The same as `draw_between`, for a generator that changes its own state.
 pub fn Normal.draw_between_from(self, low: F64, high: F64, bits: fn() -> u64) -> Finite
     fails InvalidLimits | TooManyRejections uses nothing {
+  claim if succeeds { result.is_finite() and low <= result <= high }
+
+  // No value is made up, or moved to a limit.
+  claim if succeeds {
+    (last Normal.try_inside returned some(x) and identical(x, result))
+      or (last try_normal_curve returned some(y) and identical(y, result))
+  }
+
   // The test is written this way around so that a NaN fails it.
   if not (low < high) { fail InvalidLimits { low, high } }
 
@@ -104,7 +125,13 @@ pub fn Normal.draw_between_from(self, low: F64, high: F64, bits: fn() -> u64) ->
 
 // Makes one attempt at an ordinary draw, and keeps it if it's from low to high.
 inline fn Normal.try_inside(self, low: F64, high: F64, bits: fn() -> u64) -> F64? {
-  offset = @standard_deviation * (try try_normal(bits))
+  claim if result is some(x) { x.is_finite() and low <= x <= high }
+
+  standard = try try_normal(bits)
+  offset = @standard_deviation * standard
+  proof product_is_bounded(@standard_deviation, standard, max_scale, 14.0)
+  proof sum_is_ordered(@mean, offset, max_scale, 1e292)
+  proof sum_is_ordered(-max_scale, -1e292, @mean, offset)
   x = @mean + offset
 
   // The offset is tested too, or a value from outside could round to a limit and pile up there.

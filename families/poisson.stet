@@ -77,12 +77,30 @@ pub fn Poisson.draw_between<State: Owned>(
   edit state: State,
   next: fn(State) -> (u64, State),
 ) -> Int fails InvalidCountLimits | TooManyRejections uses nothing {
+  claim (fails InvalidCountLimits) == (low > high or high < 0 or (@mean == 0.0 and low > 0))
+  claim if fails InvalidCountLimits(problem) { problem.low == low and problem.high == high }
+  claim if fails InvalidCountLimits(_) { advance never called and identical(state, old state) }
+  claim if succeeds { low <= result <= high and result >= 0 }
+  claim if succeeds and @mean == 0.0 { result == 0 }
+  claim if succeeds { last Poisson.draw_between_from returned x and x == result }
+  claim advance.calls.size <= 1536  // No source can make it read more words.
+  claim if succeeds { advance called }
+  claim terminates
+  claim never panics
+
   @draw_between_from(low, high, () => advance(edit state, next))
 }
 
 // The same as `draw_between`, for a generator that changes its own state.
 pub fn Poisson.draw_between_from(self, low: Int, high: Int, bits: fn() -> u64) -> Int
     fails InvalidCountLimits | TooManyRejections uses nothing {
+  claim if succeeds { low <= result <= high and result >= 0 }
+
+  // Unless it's certain, no count is made up, or moved to a limit.
+  claim if succeeds and @mean > 0.0 and max(low, 0) < high {
+    was_accepted(result) or last try_poisson_curve returned some(result)
+  }
+
   // These are the least and the greatest counts between the limits that can happen.
   first = max(low, 0)
   last = if @mean == 0.0 { min(high, 0) } else { high }

@@ -23,6 +23,8 @@ fn falling_distance(word: u64, rate: F64, width: F64) -> F64 {
 // Makes one attempt at a normal value from low to high, by Robert's method with the curve cut off
 // at the farther limit.
 pub fn try_normal_curve(bits: fn() -> u64, mean: F64, deviation: F64, low: F64, high: F64) -> F64? {
+  claim if result is some(x) { x.is_finite() and low <= x <= high }
+
   // The curve falls away from the nearer limit, which is `start` deviations past the mean.
   (near, direction) = if mean - low <= high - mean { (low, 1.0) } else { (high, -1.0) }
   start = direction * (near - mean) / deviation
@@ -53,6 +55,7 @@ pub fn try_normal_curve(bits: fn() -> u64, mean: F64, deviation: F64, low: F64, 
 // limits. So nothing underflows or loses its digits, however unlikely the limits are.
 pub fn try_poisson_curve(bits: fn() -> u64, mean: F64, low: Int, high: Int) -> Int? {
   require 0 <= low < high
+  claim if result is some(count) { low <= count <= high }
 
   touch = poisson_touch(mean, F64(low), F64(high))
   is_falling = touch >= mean
