@@ -6,7 +6,7 @@ package keeps no state and uses no ports, so the same bits always give the same 
 Add it with `stet add DIR stats/distributions`, where DIR is this folder.
 
 ```stet
-import stats/distributions { Beta, Poisson }
+import stats/distributions { Beta, Normal, Poisson }
 
 // Bring any generator that returns 64 uniform bits and its next state. This is SplitMix64.
 fn split_mix(state: u64) -> (u64, u64) {
@@ -23,6 +23,11 @@ fn main() {
   Console.print("{arrivals.draw(edit state, split_mix)} customers came this hour")
   Console.print("At most 15 come with probability {arrivals.cumulative(15).to_fixed(3)}")
   Console.print("Staff for {arrivals.quantile(0.95)} to cover 95% of hours")  // 18
+
+  // A service time is normal, but can't be negative.
+  service = Normal(mean: 5.0, standard_deviation: 3.0)
+  minutes = service.draw_between(0.0, F64.infinity(), edit state, split_mix)
+  Console.print("The first took {minutes.to_fixed(1)} minutes to serve")
 
   conversion = Beta(alpha: 41.0, beta: 961.0)
   Console.print("A plausible rate is {conversion.draw(edit state, split_mix).to_fixed(3)}")
@@ -49,6 +54,8 @@ You can read the parameters back as fields.
 |-|-|
 | `draw(edit state, next)` | Draws with `next: fn(State) -> (u64, State)`, and moves `state` on. |
 | `draw_from(bits)` | The same for a generator that changes itself, as in `draw_from(() => rng.next())` with std's `random.Rng`. Use it if the state is too large to copy for each word. |
+| `draw_between(low, high, edit state, next)` | Draws a normal or Poisson value, given that it's from low to high. |
+| `draw_between_from(low, high, bits)` | The same for a generator that changes itself. |
 | `density(x)` or `mass(count)` | Is 0 outside the support. |
 | `cumulative(x)` | The probability of a draw that is at most x. |
 | `upper_tail(x)` | The probability of a draw that is greater than x. Use it in place of `1 - cumulative(x)`, which loses the digits of a tiny one. |
@@ -65,6 +72,26 @@ You can read the parameters back as fields.
 
 On one x86-64 core with SplitMix64, a normal or exponential draw took 4 to 7 ns, and a gamma or beta
 12 to 65 ns. A count took 12 to 35 ns with a small or a large mean, and up to 150 ns just above 10.
+
+## Draws between limits
+Both limits are included, and the values between them keep their chances relative to one another.
+That holds however narrow the limits are, or however far out in a tail. The value needn't be the one
+that `draw` gives from the same bits.
+
+| | Its limits | It refuses exactly these | With |
+|-|-|-|-|
+| Normal | F64s. Either may be infinite, for no limit on that side. | A NaN, or `low >= high`. That includes equal infinities, and -0 to 0. | `InvalidLimits` |
+| Poisson | Ints. A negative `low` cuts off nothing, and equal limits give that count. | `low > high`, `high < 0`, or `low > 0` with a mean of 0. | `InvalidCountLimits` |
+
+A refusal reads no bits, and has both limits as you gave them, in its fields `low` and `high`. Limits
+are never refused for being unlikely, even if their probability is too small for an F64.
+
+An attempt tries a few ordinary draws, and then one from an exponential curve that is fitted between
+the limits. `TooManyRejections` comes after 128 such attempts, and is as rare as it is for `draw`.
+
+The service time above took about 10 ns, where a loop that draws again took 8. A Poisson with mean
+2.5, from 1 to 6, took 32 to 35 ns, and the loop 32. Limits that an ordinary draw would hardly ever
+meet took about 150 ns for a normal, and 350 to 750 ns for a Poisson.
 
 ## Quantiles
 - **p must be strictly between 0 and 1.** Anything else, including NaN, fails with
@@ -110,6 +137,12 @@ use uniform numbers of 52 bits, so tails rarer than about 1e-16 aren't followed 
   its parts was. Which attempts are accepted is only tested.
 - A count is the one that the accepted attempt gave, and a normal or exponential draw is that
   attempt's value, scaled and shifted. For a gamma or beta, that's only tested.
+- A draw between limits is never outside them, and is finite, or a count from 0 up. Unless the limits
+  hold just one possible count, it's a value that an attempt accepted, and an attempt checks its
+  value against the limits.
+- `draw_between` refuses exactly the limits in the table, gives both, and then has asked for no word
+  and left the state alone. Otherwise it asks for at most 1536 words, and ends. It never panics, with
+  the same proviso for a normal.
 - The density, mass, cumulative probability and upper tail of a gamma, beta, Poisson or binomial
   always end, and can panic only if a series or continued fraction doesn't converge.
 - Both quantiles refuse exactly the p that aren't strictly between 0 and 1, and give the value. An
@@ -123,9 +156,9 @@ use uniform numbers of 52 bits, so tails rarer than about 1e-16 aren't followed 
 - A larger p never gives a smaller quantile or a larger upper quantile. For a p up to 0.5, the
   quantile is never above the upper quantile. Both are a normal's mean at 0.5.
 
-The proofs about `draw` are for an Int as the state, and any `next` that returns. `draw` is proved to
-return only what `draw_from` gave it. The compiler also checks that building, drawing and
-quantiles use no port, so a draw depends on nothing but the parameters and the bits.
+The proofs about `draw` and `draw_between` are for an Int as the state, and any `next` that returns.
+Each is proved to return only what its `_from` form gave it. The compiler also checks that building,
+drawing and quantiles use no port, so a draw depends on nothing but its arguments and the bits.
 
 **Checked on every call,** with a panic if it's false:
 - That `ln` and `exp` give roughly the right answer wherever a draw's range depends on them, as in
@@ -139,6 +172,9 @@ quantiles use no port, so a draw depends on nothing but the parameters and the b
 - Draws follow the cumulative probabilities, in samples of up to ten million. For what a sample
   can't show, tests check the ziggurats' areas, the rejection bounds, which candidates are accepted,
   each count's share of the words under inversion, and that counts reach tails of 1e-15.
+- Draws between limits follow the distribution there, for wide, narrow and distant limits. Under 30%
+  of their attempts are rejected, on a grid of limits, and uniform bits give a draw at the corners
+  of the ranges.
 - The errors above, against mpmath, and against sums of the masses and integrals of the densities.
   Nothing is proved about the value of a density, a mass, a cumulative probability or an upper tail.
 - No count further down reaches p either, so that a count's quantile is the smallest. That needs the
@@ -149,4 +185,4 @@ quantiles use no port, so a draw depends on nothing but the parameters and the b
 - A draw fails only after 128 rejections, and leaves the state after the last word that it read.
 - A certain outcome, such as a Poisson mean of 0, is always the one that's drawn, and is every
   quantile.
-- A seed's draws don't change from one version to the next, which checksums of 320,000 of them pin.
+- A seed's draws don't change from one version to the next, which checksums of 326,000 of them pin.
