@@ -86,12 +86,13 @@ that `draw` gives from the same bits.
 A refusal reads no bits, and has both limits as you gave them, in its fields `low` and `high`. Limits
 are never refused for being unlikely, even if their probability is too small for an F64.
 
-An attempt tries a few ordinary draws, and then one from an exponential curve that is fitted between
-the limits. `TooManyRejections` comes after 128 such attempts, and is as rare as it is for `draw`.
+The first attempt is a few ordinary draws. Each later one is an ordinary draw, and then one from an
+exponential curve that is fitted between the limits. `TooManyRejections` comes after 128 attempts,
+and uniform bits still cause it in fewer than one draw in 10^66.
 
-The service time above took about 10 ns, where a loop that draws again took 8. A Poisson with mean
-2.5, from 1 to 6, took 32 to 35 ns, and the loop 32. Limits that an ordinary draw would hardly ever
-meet took about 150 ns for a normal, and 350 to 750 ns for a Poisson.
+The service time above took 10 to 14 ns, where a loop that draws again took 10 to 13. A Poisson with
+mean 2.5, from 1 to 6, took 35 to 41 ns, and the loop 30 to 37. Limits that an ordinary draw would
+hardly ever meet took about 160 ns for a normal, and 350 to 750 ns for a Poisson.
 
 ## Quantiles
 - **p must be strictly between 0 and 1.** Anything else, including NaN, fails with
@@ -173,8 +174,8 @@ drawing and quantiles use no port, so a draw depends on nothing but its argument
   can't show, tests check the ziggurats' areas, the rejection bounds, which candidates are accepted,
   each count's share of the words under inversion, and that counts reach tails of 1e-15.
 - Draws between limits follow the distribution there, for wide, narrow and distant limits. Under 30%
-  of their attempts are rejected, on a grid of limits, and uniform bits give a draw at the corners
-  of the ranges.
+  of their attempts after the first are rejected, on a grid of limits, and uniform bits give a draw
+  at the corners of the ranges.
 - The errors above, against mpmath, and against sums of the masses and integrals of the densities.
   Nothing is proved about the value of a density, a mass, a cumulative probability or an upper tail.
 - No count further down reaches p either, so that a count's quantile is the smallest. That needs the

@@ -1,4 +1,3 @@
-import hint
 import math { tau }
 import ../numerics/checked_math { std_math_is_wrong }
 import ../numerics/rounding { product_is_bounded, sum_is_ordered }
@@ -112,15 +111,19 @@ pub fn Normal.draw_between_from(self, low: F64, high: F64, bits: fn() -> u64) ->
   // The test is written this way around so that a NaN fails it.
   if not (low < high) { fail InvalidLimits { low, high } }
 
-  first_accepted(() => {
-    for _ in 0..normal_tries {
-      if @try_inside(low, high, bits) is some(x) { return some(x) }
-    }
+  // Wide limits nearly always end in this first attempt. It's kept out of the main loop, which sets
+  // the curve up as it begins.
+  for tries in 0..normal_tries {
+    invariant advance.calls.size <= 3 * tries
 
-    // Or the curve is set up ahead of the loop, which doubles a usual draw's time.
-    hint.cold_path()
-    try_normal_curve(bits, @mean, @standard_deviation, low, high)
-  })
+    if @try_inside(low, high, bits) is some(x) { return x }
+  }
+
+  first_accepted(
+    () => @try_inside(low, high, bits)
+      else try_normal_curve(bits, @mean, @standard_deviation, low, high),
+    made: 1,
+  )
 }
 
 // Makes one attempt at an ordinary draw, and keeps it if it's from low to high.

@@ -1,4 +1,3 @@
-import hint
 import ../numerics/convergence { did_not_converge }
 import ../numerics/saddle_point { ln_poisson_term }
 import ../numerics/search { Searchable, bisect, bisection_keeps_order, reaches }
@@ -111,14 +110,24 @@ pub fn Poisson.draw_between_from(self, low: Int, high: Int, bits: fn() -> u64) -
     return first
   }
 
-  first_accepted(() => {
-    for _ in 0..poisson_tries {
-      if @try_draw(bits) is some(count) and first <= count <= last { return some(count) }
-    }
+  // Wide limits nearly always end in this first attempt. It's kept out of the main loop, which sets
+  // the curve up as it begins.
+  for tries in 0..poisson_tries {
+    invariant advance.calls.size <= 2 * tries
 
-    hint.cold_path()  // Or the curve is set up ahead of the loop, for every draw.
-    try_poisson_curve(bits, @mean, first, last)
-  })
+    if @try_inside(first, last, bits) is some(count) { return count }
+  }
+
+  first_accepted(
+    () => @try_inside(first, last, bits) else try_poisson_curve(bits, @mean, first, last),
+    made: 1,
+  )
+}
+
+// Makes one attempt at an ordinary draw, and keeps it if it's from low to high.
+inline fn Poisson.try_inside(self, low: Int, high: Int, bits: fn() -> u64) -> Int? {
+  count = try @try_draw(bits)
+  if low <= count <= high { count } else { none }
 }
 
 // The probability of drawing exactly this count.

@@ -1,14 +1,14 @@
 // Draws between two limits, with work that doesn't depend on how much probability they hold.
 //
 // Drawing again until a value is inside is quickest for wide limits, but could go on for ever with
-// narrow or distant ones. So an attempt ends with a candidate from an exponential curve that covers
-// the distribution between the limits. Whichever of the two is accepted follows the distribution
-// there, and so a mixture of them does too.
+// narrow or distant ones. So after a few tries, each attempt is an ordinary draw and then a
+// candidate from an exponential curve that covers the distribution between the limits. Whichever is
+// accepted follows the distribution there, and so a mixture of them does too.
 import ../numerics/saddle_point { ln_poisson_term }
 import ./bits { uniform }
 
-// The ordinary draws that an attempt begins with, which are as many as fit in its 12 words. Limits
-// that hold 90% of the probability need the curve at most about once in 1000 draws.
+// The ordinary draws that make up the first attempt. A Poisson gets more, since its curve is
+// slower. Limits that hold 90% of the probability get past them at most about once in 1000 draws.
 pub const normal_tries = 3
 pub const poisson_tries = 5
 
@@ -30,7 +30,7 @@ pub fn try_normal_curve(bits: fn() -> u64, mean: F64, deviation: F64, low: F64, 
   start = direction * (near - mean) / deviation
 
   // Such limits hold the whole of the peak, which the curve fits badly and ordinary draws find.
-  if start < -1.0 { return none }
+  if start < -1.5 { return none }
 
   // The curve touches the density this many deviations past the limit, and has its slope there.
   width = high - low

@@ -1,7 +1,8 @@
 // Reads the caller's generator, and limits how much of it one draw may use.
 
 // No sampler rejects more than 30% of its attempts, so uniform bits use these up in fewer than one
-// draw in 10^66.
+// draw in 10^66. That holds even without the first, which a draw between limits may nearly always
+// reject.
 pub const max_attempts = 128
 
 // Every attempt at one draw was rejected, which means that the bits aren't uniform.
@@ -20,10 +21,11 @@ pub fn advance<State: Owned>(edit state: State, next: fn(State) -> (u64, State))
   word
 }
 
-// Returns the first attempt that isn't rejected. This is the only loop that reads bits, so that one
-// limit covers a whole draw.
-pub fn first_accepted<Draw: Plain>(attempt: fn() -> Draw?) -> Draw fails TooManyRejections {
-  for attempts in 0..max_attempts {
+// Returns the first attempt that isn't rejected. Every draw repeats its attempts here, so that one
+// limit covers the whole of it. `made` counts any that were rejected before the call.
+pub fn first_accepted<Draw: Plain>(attempt: fn() -> Draw?, made: Size = 0) -> Draw
+    fails TooManyRejections {
+  for attempts in made..max_attempts {
     // The beta's attempts are the longest, at up to 12 words.
     invariant advance.calls.size <= 12 * attempts
 

@@ -70,7 +70,7 @@ test "a seed gives the same draws on every run, by both ways of supplying bits" 
     }
   }
 
-  expect checksum == 4_982_403_766_039_063_691
+  expect checksum == 1_089_432_061_061_088_801
 }
 
 fn misfit(normal: Normal, low: F64, high: F64, cumulative: fn(F64) -> F64) -> F64 {
@@ -182,5 +182,5 @@ test "a stuck source fails after 128 attempts, and the state is after the last w
     edit used,
     n => (u64.max_value(), n + 1),
   ) fails TooManyRejections {}
-  expect used == 128 * 8
+  expect used == 3 * 2 + 127 * 4
 }

@@ -78,7 +78,7 @@ test "a seed gives the same draws on every run, by both ways of supplying bits" 
     }
   }
 
-  expect checksum == 6_662_842_522_457_471_497
+  expect checksum == 18_363_074_896_195_068_293
 }
 
 // The misfit of the draws' distances above `origin`.
@@ -176,5 +176,5 @@ test "a stuck source fails after 128 attempts, and the state is after the last w
   var used = 0
   expect Poisson(2.5)
     .draw_between(1, 6, edit used, n => (u64.max_value(), n + 1)) fails TooManyRejections {}
-  expect used == 128 * 7
+  expect used == 5 + 127 * 3
 }
