@@ -126,40 +126,43 @@ These are measured and not proved. Against mpmath, the worst errors for the firs
 use uniform numbers of 52 bits, so tails rarer than about 1e-16 aren't followed exactly.
 
 ## What's proved, and what isn't
-**Proved:**
-- Each distribution accepts exactly the parameters in the table, and keeps them as they were given.
+**Proved about parameters and draws:**
+- Each distribution accepts exactly the parameters in its table, and keeps them as they were given.
   A refusal names the first invalid parameter, with its value and its range.
-- Whatever words your function returns, `draw` asks for 1 to 1536 of them, and ends. That each
-  request calls your function just once is only tested.
-- A Poisson or binomial draw never panics, and is in the range that the table gives.
-- The same goes for a normal, exponential, gamma or beta draw, provided that std's `ln` and `exp`
-  pass the checks below.
-- A draw succeeds only if its last attempt was accepted, and a gamma or beta attempt only if each of
-  its parts was. Which attempts are accepted is only tested.
-- A count is the one that the accepted attempt gave, and a normal or exponential draw is that
-  attempt's value, scaled and shifted. For a gamma or beta, that's only tested.
-- A draw between limits is never outside them, and is finite, or a count from 0 up. Unless the limits
-  hold just one possible count, it's a value that an attempt accepted, and an attempt checks its
-  value against the limits.
-- `draw_between` refuses exactly the limits in the table, gives both, and then has asked for no word
-  and left the state alone. Otherwise it asks for at most 1536 words, and ends. It never panics, with
-  the same proviso for a normal.
-- The density, mass, cumulative probability and upper tail of a gamma, beta, Poisson or binomial
-  always end, and can panic only if a series or continued fraction doesn't converge.
-- Both quantiles refuse exactly the p that aren't strictly between 0 and 1, and give the value. An
-  answer is finite and inside the support. They work out at most 64 probabilities and end, and can
-  panic only in that same way, which a normal or exponential can't.
-- A count's quantile reaches p, by the probabilities that the package reports, and the count before
-  it doesn't. The same goes for its upper quantile.
-- For the other four, the answer reaches the smaller tail, as the package works it out, and the F64
-  before it doesn't. At an end of the range that's searched, only the inner side is covered. That's
-  the first or last F64 of the support, or a normal's mean.
+- Whatever words your generator returns, a draw is finite and inside the support. A draw between
+  limits is also never outside them.
+- `draw_between` refuses exactly the limits in its table. A refusal gives both limits, asks for no
+  word and leaves the state alone.
+- A draw ends, and asks for at most 1536 words. One that succeeds has asked for at least one.
+- A draw gives a value only if an attempt was accepted, unless its limits hold just one possible
+  count.
+- A Poisson or binomial draw never panics. The others can panic only if std's `ln` or `exp` fails the
+  check below.
+
+Those proofs don't say that a draw has the right chances, or that it succeeds. It's only tested that
+draws follow the distribution, that they don't pile up at a limit, and that uniform bits give a value
+and not `TooManyRejections`.
+
+The proofs are of `draw` and `draw_between`, with an Int as the state and any `next` that returns.
+Other states and the `_from` forms run the same code. The compiler also checks that building, drawing
+and quantiles use no port, so a draw depends on nothing but its arguments and the bits.
+
+**Proved about probabilities and quantiles:**
+- For a gamma, beta, Poisson or binomial, every density, mass, tail probability and quantile ends. It
+  can panic only if it fails the check below on converging. A normal or exponential quantile ends and
+  never panics.
+- Both quantiles refuse exactly the p that aren't strictly between 0 and 1, and the refusal gives p.
+  An answer is finite and inside the support, and the search for it takes at most 64 steps.
+- A count's quantile has a `cumulative` of at least p, and the count before it doesn't. Its upper
+  quantile has an `upper_tail` of at most p, and the count before it doesn't.
+- For the other four, a quantile is where the computed tail crosses the probability that you asked
+  for: the answer reaches it, and the F64 before it doesn't. If the answer is the first or last F64
+  of the support, or a normal's mean, the crossing may lie beyond it.
 - A larger p never gives a smaller quantile or a larger upper quantile. For a p up to 0.5, the
   quantile is never above the upper quantile. Both are a normal's mean at 0.5.
 
-The proofs about `draw` and `draw_between` are for an Int as the state, and any `next` that returns.
-Each is proved to return only what its `_from` form gave it. The compiler also checks that building,
-drawing and quantiles use no port, so a draw depends on nothing but its arguments and the bits.
+Those proofs don't say that any density, mass or probability is right. So they show that a quantile
+agrees with the package's own tails, and how close it is to the exact answer is only tested.
 
 **Checked on every call,** with a panic if it's false:
 - That `ln` and `exp` give roughly the right answer wherever a draw's range depends on them, as in
@@ -177,13 +180,15 @@ drawing and quantiles use no port, so a draw depends on nothing but its argument
   of their attempts after the first are rejected, on a grid of limits, and uniform bits give a draw
   at the corners of the ranges.
 - The errors above, against mpmath, and against sums of the masses and integrals of the densities.
-  Nothing is proved about the value of a density, a mass, a cumulative probability or an upper tail.
+- For a normal, exponential, gamma or beta, `cumulative` and `upper_tail` report the same tails that
+  its quantiles go by.
 - No count further down reaches p either, so that a count's quantile is the smallest. That needs the
   reported probabilities never to turn back from one count to the next.
 - A draw's average number of words, for means and shapes up to 1e15. It's below 1.05 for a normal or
   exponential, 3 for a count, 2.2 for a gamma and 4.5 for a beta. With a shape below 1, the last two
   are 3.2 and 6.6.
-- A draw fails only after 128 rejections, and leaves the state after the last word that it read.
+- A draw fails with `TooManyRejections` only after 128 attempts. It calls your generator once for
+  each word, and leaves the state after the last word that it read.
 - A certain outcome, such as a Poisson mean of 0, is always the one that's drawn, and is every
   quantile.
 - A seed's draws don't change from one version to the next, which checksums of 326,000 of them pin.
