@@ -1,14 +1,16 @@
 // A draw can't tell that its generator falls short, so README.md is the only warning a user gets.
-import distributions { Exponential, Gamma, Normal }
-import ./helpers { split_mix }
+import distributions { Beta, Binomial, Exponential, Gamma, Normal, Poisson }
+import ../demo/joined_words { join_words }
+import ./fit { continuous_misfit, count_misfit, misfit_limit }
+import ./helpers { sample_size, split_mix }
 
 const readme: [u8] = embed "../README.md"
 
-table Generator | name_in_readme: Str {
-  congruential  | "linear congruential"
-  low_63_bits   | "only the low 63 bits"
-  top_53_bits   | "only the top 53 bits"
-  low_32_bits   | "32-bit generator"
+table Generator | name_in_readme: Str    | shift: Int {
+  congruential  | "linear congruential"  | 32
+  low_63_bits   | "only the low 63 bits" | 31
+  top_53_bits   | "only the top 53 bits" | 32
+  low_32_bits   | "32-bit generator"     | 0
 }
 
 fn Generator.next(self, state: u64) -> (u64, u64) {
@@ -22,6 +24,12 @@ fn Generator.next(self, state: u64) -> (u64, u64) {
     :top_53_bits => (word & ~0x7ff, after)
     :low_32_bits => (word >> 32, after)
   }
+}
+
+fn Generator.joined(self, edit state: u64) -> u64 {
+  (word, after) = join_words(state, before => @next(before), @shift)
+  state = after
+  word
 }
 
 const draws = 5_000_000
@@ -53,4 +61,96 @@ test "README.md's terms rule those generators out, and it names each" {
   terms: List<Text> = ["independent of one another and of earlier words", "wrong with no warning"]
   names = Generator.all.map(generator => "{generator.name_in_readme}")
   expect (terms + names).filter(words => not readme.contains(words)) == []
+}
+
+test "README.md's table gives each the shift that is tested here" {
+  generator = each(Generator.all)
+  rows = readme.utf8_lossy()
+    .lines()
+    .filter(line => line.starts_with("|") and line.contains(generator.name_in_readme))
+  expect rows is [row] and row.ends_with("| {generator.shift} |")
+}
+
+// Expects a mean to within four standard errors.
+fn expect_mean<E>(mean: F64, variance: F64, draw: fn(edit u64) -> F64 fails E) fails E {
+  expect mean_of(draw).is_near(mean, 4.0 * (variance / F64(draws)).sqrt())
+}
+
+fn expect_share<E>(share: F64, happens: fn(edit u64) -> Bool fails E) fails E {
+  expect_mean(share, share * (1.0 - share), (edit state) => if happens(edit state) {
+    1.0
+  } else {
+    0.0
+  })
+}
+
+test "joined words give the right means and shares" {
+  generator = each(Generator.all)
+  (gamma, waits, normal) = (Gamma(0.5, 1.0), Exponential(1.0), Normal(0.0, 1.0))
+  if generator is :congruential {
+    expect_mean(0.5, 0.5, (edit state) => gamma.draw_from(() => generator.joined(edit state)))
+
+    rates = Beta(41.0, 961.0)
+    (low, high) = (rates.quantile(0.025), rates.upper_quantile(0.025))
+    expect_share(
+      0.95,
+      (edit state) => low <= rates.draw_from(() => generator.joined(edit state)) <= high,
+    )
+  }
+
+  expect_mean(1.0, 1.0, (edit state) => waits.draw_from(() => generator.joined(edit state)))
+  expect_mean(0.0, 1.0, (edit state) => normal.draw_from(() => generator.joined(edit state)))
+  expect_share(0.025, (edit state) => normal.draw_from(() => generator.joined(edit state)) > 1.96)
+}
+
+// Measures a sample by each method of each distribution.
+fn misfits(bits: fn() -> u64) -> List<F64> {
+  (normal, waits) = (Normal(0.0, 1.0), Exponential(1.0))
+  var found: List<F64> = [
+    continuous_misfit(sample_size, (edit _) => normal.draw_from(bits), x => normal.cumulative(x)),
+    continuous_misfit(sample_size, (edit _) => waits.draw_from(bits), x => waits.cumulative(x)),
+  ]
+
+  for shape in [0.5, 41.0] {
+    (gamma, beta) = (Gamma(shape, 1.0), Beta(shape, 961.0))
+    found.extend([
+      continuous_misfit(sample_size, (edit _) => gamma.draw_from(bits), x => gamma.cumulative(x)),
+      continuous_misfit(sample_size, (edit _) => beta.draw_from(bits), x => beta.cumulative(x)),
+    ])
+  }
+
+  for mean in [2.5, 40.0] {
+    (poisson, binomial) = (Poisson(mean), Binomial(1000, mean / 1000.0))
+    found.extend([
+      count_misfit(sample_size, (edit _) => poisson.draw_from(bits), n => poisson.cumulative(n)),
+      count_misfit(sample_size, (edit _) => binomial.draw_from(bits), n => binomial.cumulative(n)),
+    ])
+  }
+
+  found
+}
+
+// These limits get a mixture of ordinary draws and the fitted curve's.
+fn misfits_between_limits(bits: fn() -> u64) -> List<F64> {
+  (normal, poisson) = (Normal(0.0, 1.0), Poisson(2.5))
+  [
+    continuous_misfit(
+      sample_size,
+      (edit _) => normal.draw_between_from(1.0, F64.infinity(), bits),
+      x => 1.0 - normal.upper_tail(x) / normal.upper_tail(1.0),
+    ),
+    count_misfit(
+      sample_size,
+      (edit _) => poisson.draw_between_from(5, Int.max_value(), bits),
+      n => 1.0 - poisson.upper_tail(n) / poisson.upper_tail(4),
+    ),
+  ]
+}
+
+test "with joined words, every kind of draw follows its distribution" {
+  generator = each(Generator.all)
+  var state: u64 = 2027
+  found = misfits(() => generator.joined(edit state))
+    + misfits_between_limits(() => generator.joined(edit state))
+  expect found.all(misfit => misfit < misfit_limit)
 }
