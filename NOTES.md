@@ -8,7 +8,9 @@ None.
    every other one is accepted.
 2. Whatever bits I supply, a draw is finite and inside the support.
 3. The same bits always give me the same draw, in this version and the ones before it.
-4. With uniform bits, my draws follow the cumulative probabilities.
+4. With uniform bits, my draws follow the cumulative probabilities. That means all 64 bits of every
+   word, independent of one another and of earlier words. They also follow them if I use README.md's
+   remedy on a generator that it's given for.
 5. Cumulative probabilities and upper tails agree with the summed mass or the integrated density, to
    within the errors that README.md gives, for every parameter that is accepted.
 6. A draw never hangs. A larger mean doesn't make it take more work, and if my source keeps being

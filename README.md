@@ -8,7 +8,7 @@ Add it with `stet add DIR stats/distributions`, where DIR is this folder.
 ```stet
 import stats/distributions { Beta, Normal, Poisson }
 
-// Bring any generator that returns 64 uniform bits and its next state. This is SplitMix64.
+// Bring a generator of 64 uniform, independent bits: see "Your generator". This is SplitMix64.
 fn split_mix(state: u64) -> (u64, u64) {
   after = state +% 0x9e37_79b9_7f4a_7c15
   once = (after ^ (after >> 30)) *% 0xbf58_476d_1ce4_e5b9
@@ -62,8 +62,6 @@ You can read the parameters back as fields.
 | `quantile(p)` | The value with probability p at or below it. |
 | `upper_quantile(p)` | The value with probability p above it, even for a p such as 1e-20. |
 
-- **All 64 bits must be uniform,** since the low ones choose a ziggurat's layer. Join two words of a
-  32-bit generator.
 - **The number of words that a draw reads varies,** but its average doesn't grow with the mean. After
   128 rejections in a row, the draw fails with `TooManyRejections`. Uniform bits do that in fewer
   than one draw in 10^66. It isn't a test of your generator, since a bad one may well be accepted.
@@ -72,6 +70,50 @@ You can read the parameters back as fields.
 
 On one x86-64 core with SplitMix64, a normal or exponential draw took 4 to 7 ns, and a gamma or beta
 12 to 65 ns. A count took 12 to 35 ns with a small or a large mean, and up to 150 ns just above 10.
+
+## Your generator
+**All 64 bits of every word must be uniform, and independent of one another and of earlier words.**
+That's what "uniform bits" means on this page. The low bits matter as much as the high ones, since
+they choose a ziggurat's layer and a normal's sign. A draw can't tell a bad source from a lucky one,
+so if yours falls short, **its draws can be wrong with no warning.** These four fall short:
+
+| Generator | What goes wrong, for example | `shift` in the remedy |
+|-|-|-|
+| A linear congruential generator modulo 2^64, whose low bits repeat | `Gamma(0.5, 1)` averages 0.487, not 0.5 | 32 |
+| One that fills only the low 63 bits | `Exponential(1)` averages 0.50, not 1 | 31 |
+| One that fills only the top 53 bits | `Normal(0, 1)` averages 1.96, not 0 | 32 |
+| A 32-bit generator, which fills the low half | `Exponential(1)` averages 0.00, not 1 | 0 |
+
+The remedy is the same for all four. **Take the highest 32 bits that the generator fills from each of
+two successive words, and join them:**
+
+```stet
+import stats/distributions { Gamma }
+
+// Makes one word from two. `shift` is how many bits lie below the highest 32 that `next` fills.
+pub fn join_words(state: u64, next: fn(u64) -> (u64, u64), shift: Int) -> (u64, u64) {
+  (first, between) = next(state)
+  (second, after) = next(between)
+  (((first >> shift) << 32) | (second >> shift), after)
+}
+
+fn congruential(state: u64) -> (u64, u64) {
+  after = state *% 6364136223846793005 +% 1442695040888963407
+  (after, after)
+}
+
+fn joined(state: u64) -> (u64, u64) { join_words(state, congruential, shift: 32) }
+
+fn main() {
+  gamma = Gamma(shape: 0.5, scale: 1.0)
+  draws = 5_000_000
+  var state: u64 = 1, total = 0.0
+  for _ in 0..draws { total += gamma.draw(edit state, joined) }
+  Console.print("The draws average {(total / F64(draws)).to_fixed(3)}")  // 0.500
+}
+```
+This only leaves out weak or missing bits, so the 32 that it keeps have to be good ones. It can't
+mend a linear congruential generator with just 32 bits of state, whose low bits it would keep.
 
 ## Draws between limits
 Both limits are included, and the values between them keep their chances relative to one another.
@@ -176,6 +218,8 @@ agrees with the package's own tails, and how close it is to the exact answer is 
 - Draws follow the cumulative probabilities, in samples of up to ten million. For what a sample
   can't show, tests check the ziggurats' areas, the rejection bounds, which candidates are accepted,
   each count's share of the words under inversion, and that counts reach tails of 1e-15.
+- Draws from joined words follow the distribution, for the linear congruential generator above, and
+  for SplitMix64 cut down in the other three ways.
 - Draws between limits follow the distribution there, for wide, narrow and distant limits. Under 30%
   of their attempts after the first are rejected, on a grid of limits, and uniform bits give a draw
   at the corners of the ranges.
