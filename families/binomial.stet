@@ -92,6 +92,7 @@ pub fn Binomial.mass(self, count: Int) -> F64 {
 
 // The probability of drawing at most this count.
 pub fn Binomial.cumulative(self, count: Int) -> F64 {
+  claim if @probability == 0.5 and @trials == 2 * count + 1 { result == 0.5 }
   claim terminates
   claim never panics except [did_not_converge]
 
@@ -100,6 +101,7 @@ pub fn Binomial.cumulative(self, count: Int) -> F64 {
 
 // The probability of drawing more than this count.
 pub fn Binomial.upper_tail(self, count: Int) -> F64 {
+  claim if @probability == 0.5 and @trials == 2 * count + 1 { result == 0.5 }
   claim terminates
   claim never panics except [did_not_converge]
 

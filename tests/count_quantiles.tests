@@ -20,9 +20,9 @@ test "a quantile goes exactly by the probability that is reported" {
   expect poisson.upper_quantile(poisson.upper_tail(17).nextafter(0.0)) == 18
 }
 
-test "rounding decides a fair coin's median, but never puts the upper one below the lower" {
+test "both medians of an odd number of fair coins are the lower of the two middle counts" {
   coin = Binomial(2 * each(0..200) + 1, 0.5)
-  expect coin.trials / 2 <= coin.quantile(0.5) <= coin.upper_quantile(0.5) <= coin.trials / 2 + 1
+  expect coin.quantile(0.5) == coin.trials / 2 and coin.upper_quantile(0.5) == coin.trials / 2
 }
 
 test "a certain outcome is every quantile" {

@@ -1,5 +1,6 @@
 // The binomial tails that have no error at all, and so give a textbook's quantiles.
 import distributions { Binomial }
+import random
 
 test "a few coins have the textbook's tails and quantiles" {
   two = Binomial(2, 0.5)
@@ -34,4 +35,79 @@ test "both medians of a fair coin are the textbook's" {
   )
   coins = Binomial(trials, 0.5)
   expect coins.quantile(0.5) == median and coins.upper_quantile(0.5) == median
+}
+
+// Each trial rolls a die, and succeeds on some of its faces. Returns how many of the equally likely
+// outcomes have each count of successes.
+fn outcomes_by_count(trials: Int, winning_faces: Int, faces: Int) -> List<Int> {
+  var outcomes: List<Int> = [1]
+  for _ in 0..trials {
+    var after = List.filled(outcomes.size + 1, 0)
+    for count, ways in outcomes {
+      after[count] += ways * (faces - winning_faces)
+      after[count + 1] += ways * winning_faces
+    }
+
+    outcomes = after
+  }
+
+  outcomes
+}
+
+fn expect_exact(trials: Int, winning_faces: Int, faces: Int) {
+  binomial = Binomial(trials, F64(winning_faces) / F64(faces))
+  outcomes = outcomes_by_count(trials, winning_faces, faces)
+  for count in 0..=trials {
+    below = F64(outcomes[..count + 1].sum()) / F64(faces.pow(trials))
+    above = F64(outcomes[count + 1..].sum()) / F64(faces.pow(trials))
+    expect binomial.cumulative(count) == below and binomial.upper_tail(count) == above
+    if below == 0.0 or above == 0.0 { continue }
+
+    // A tie goes to this count, and anything past it goes to the next.
+    expect binomial.quantile(below) == count and binomial.upper_quantile(above) == count
+    expect binomial.upper_quantile(above.nextafter(0.0)) == count + 1
+    if below.nextafter(1.0) < 1.0 { expect binomial.quantile(below.nextafter(1.0)) == count + 1 }
+  }
+}
+
+test "from 3 trials up, every multiple of 1 / 2^b is exact, if b * trials is at most 53" {
+  for trials in 3..=53 {
+    faces = 2.pow(53 / trials)
+    for winning_faces in 0..=faces { expect_exact(trials, winning_faces, faces) }
+  }
+}
+
+test "with fewer trials, so is a sample of the multiples for each b" (seed: u64) {
+  var rng = random.new(seed)
+  for trials in 0..=2 {
+    for b in 0..=53 / max(trials, 1) {
+      faces = 2.pow(b)
+      for winning_faces in [1, rng.below(faces + 1), faces - 1] {
+        expect_exact(trials, winning_faces, faces)
+      }
+    }
+  }
+}
+
+test "a probability of 0 or 1 has a b of 0, so it's exact for any number of trials" (seed: u64) {
+  var rng = random.new(seed)
+  for trials in [54, 55, 1000, 1 + rng.below(10.pow(rng.below(16))), 10.pow(15)] {
+    (no_chance, certain) = (Binomial(trials, 0.0), Binomial(trials, 1.0))
+    for count in [0, trials / 2, rng.below(trials), trials - 1] {
+      expect no_chance.cumulative(count) == 1.0 and no_chance.upper_tail(count) == 0.0
+      expect certain.cumulative(count) == 0.0 and certain.upper_tail(count) == 1.0
+    }
+  }
+}
+
+test "any odd number of fair coins has exactly half on each side of its median" (seed: u64) {
+  var rng = random.new(seed)
+  for digits in 0..=14 {
+    median = rng.below(5 * 10.pow(digits))
+    coins = Binomial(2 * median + 1, 0.5)
+    expect coins.cumulative(median) == 0.5 and coins.upper_tail(median) == 0.5
+    expect coins.quantile(0.5) == median and coins.upper_quantile(0.5) == median
+    expect coins.quantile(0.5.nextafter(1.0)) == median + 1
+    expect coins.upper_quantile(0.5.nextafter(0.0)) == median + 1
+  }
 }
