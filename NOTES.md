@@ -24,6 +24,8 @@ None.
     distribution between them, however narrow the limits are or however far out in a tail.
 11. Limits that are NaN, backwards or leave nothing to draw are refused before any bits are read,
     with an error that gives both. All other limits are accepted.
+12. A binomial's tails have no error in the two situations that README.md gives, so there its
+    quantiles are the textbook's.
 
 ## Other rules
 - A density, a cumulative probability or an upper tail at NaN is NaN. At an infinity it's the limit

@@ -147,7 +147,10 @@ hardly ever meet took about 160 ns for a normal, and 350 to 750 ns for a Poisson
   0 or 1 may come out in between.
 - **For a Poisson or binomial,** the quantile is the smallest count whose `cumulative` is at least p,
   and the upper quantile is the smallest whose `upper_tail` is at most p. Both go exactly by what
-  those calls return, so rounding decides a textbook tie, such as a fair coin's median.
+  those calls return. So where a binomial's tails are exact, as "Accuracy" lists, a tie comes out as
+  in a textbook, and the median of 11 fair coins is 5. **Rounding decides any other tie,** which can
+  then be a count off. That includes a probability of 0.1, and 54 or more fair coins anywhere but at
+  their median.
 - **A larger p never gives a smaller quantile, or a larger upper quantile,** however close the two are.
 - Both quantiles of 0.5 for a normal are exactly its mean. A certain outcome is every quantile.
 
@@ -166,6 +169,13 @@ Over the whole range of parameters:
 These are measured and not proved. Against mpmath, the worst errors for the first two were 7e-15 and
 8e-13, in over 150,000 cases, of which 50,000 had upper tails. For 9,000 quantiles it was 2e-13. Draws
 use uniform numbers of 52 bits, so tails rarer than about 1e-16 aren't followed exactly.
+
+**Both tails of a binomial are exact,** with no error at all, in two situations:
+- At every count, if the probability is a whole multiple of 1/2^b, for a whole b with b × trials at
+  most 53. That covers a fair coin up to 53 trials, quarters up to 26, and eighths up to 17.
+- For probability 0.5 and any odd number of trials, at the count (trials - 1) / 2, where both are 0.5.
+
+Its masses still have the error above, so they needn't add up to exactly those tails.
 
 ## What's proved, and what isn't
 **Proved about parameters and draws:**
@@ -202,9 +212,10 @@ and quantiles use no port, so a draw depends on nothing but its arguments and th
   of the support, or a normal's mean, the crossing may lie beyond it.
 - A larger p never gives a smaller quantile or a larger upper quantile. For a p up to 0.5, the
   quantile is never above the upper quantile. Both are a normal's mean at 0.5.
+- For an odd number of fair coins, both tails are exactly 0.5 at the count (trials - 1) / 2.
 
-Those proofs don't say that any density, mass or probability is right. So they show that a quantile
-agrees with the package's own tails, and how close it is to the exact answer is only tested.
+Those proofs don't say that any density, mass or other probability is right. So they show that a
+quantile agrees with the package's own tails, and how close it is to the exact answer is only tested.
 
 **Checked on every call,** with a panic if it's false:
 - That `ln` and `exp` give roughly the right answer wherever a draw's range depends on them, as in
@@ -224,6 +235,9 @@ agrees with the package's own tails, and how close it is to the exact answer is 
   of their attempts after the first are rejected, on a grid of limits, and uniform bits give a draw
   at the corners of the ranges.
 - The errors above, against mpmath, and against sums of the masses and integrals of the densities.
+- A binomial's tails are exact for a multiple of 1/2^b, against a count of the outcomes. Every case
+  from 3 to 53 trials is tried, and a sample of the rest. The quantiles at exact tails, including a
+  fair coin's median, are the textbook's.
 - For a normal, exponential, gamma or beta, `cumulative` and `upper_tail` report the same tails that
   its quantiles go by.
 - No count further down reaches p either, so that a count's quantile is the smallest. That needs the

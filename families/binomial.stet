@@ -8,6 +8,9 @@ import ./parameters {
   InvalidParameter, InvalidProbability, check_probability, check_range, max_count,
 }
 
+// The precision of an F64.
+const significant_bits = 53
+
 // The number of successes in independent trials that each have the same probability.
 pub type Binomial { pub readonly trials: Int, pub readonly probability: F64, method: Method }
   claim 0 <= @trials <= 1_000_000_000_000_000
@@ -112,9 +115,38 @@ fn Binomial.tails(self, count: Int) -> Tails {
   if count < 0 { return Tails.from_below(0.0) }
   if count >= @trials { return Tails.from_below(1.0) }
 
+  // These two are exact, since the least error would move a textbook's quantile by a whole count.
+  if @probability == 0.5 and @trials == 2 * count + 1 { return Tails.from_below(0.5) }
+  if @can_sum_exactly() { return Tails.from_below(@sum_of_masses(count)) }
+
   // Say that a trial succeeds if its uniform number is below the probability. Then at most count
   // succeed if the (count + 1)th smallest number is above it, and that has this beta distribution.
   beta_tails(F64(count + 1), F64(@trials - count), @probability).mirrored()
+}
+
+// Whether the probability is a whole multiple of 1 / 2^b, with b * trials at most 53. Every mass
+// and tail is then a multiple of 1 / 2^53, which an F64 holds. With more trials only 0 and 1 would
+// qualify, and `beta_tails` is exact for those.
+fn Binomial.can_sum_exactly(self) -> Bool {
+  if not (1 <= @trials <= significant_bits) { return false }
+  multiple = @probability.ldexp(significant_bits / @trials)
+  multiple == multiple.floor()
+}
+
+// Adds up the masses from 0 to `last` by Horner's rule, since `mass` rounds. If `can_sum_exactly`,
+// no step here does. The product in `ways` only just fits, so the tests try every number of trials.
+fn Binomial.sum_of_masses(self, last: Int) -> F64 {
+  var total = 0.0, ways = 1.0, power = 1.0
+  for count in 0..=@trials {
+    total *= 1.0 - @probability
+    if count <= last {
+      total += ways * power
+      ways = ways * F64(@trials - count) / F64(count + 1)
+      power *= @probability
+    }
+  }
+
+  total
 }
 
 Binomial is Searchable {
