@@ -26,6 +26,20 @@ test "both medians of a normal are exactly its mean" {
   expect normal.quantile(0.5) == mean and normal.upper_quantile(0.5) == mean
 }
 
+fn expect_median_in_the_middle(beta: Beta) {
+  expect beta.quantile(0.5) == 0.5 and beta.upper_quantile(0.5) == 0.5
+  expect beta.cumulative(0.5) == 0.5 and beta.upper_tail(0.5) == 0.5
+
+  (under, over) = (0.5.nextafter(0.0), 0.5.nextafter(1.0))
+  expect beta.quantile(under) <= 0.5 <= beta.quantile(over)
+  expect beta.upper_quantile(over) <= 0.5 <= beta.upper_quantile(under)
+}
+
+test "both medians of a beta with equal shapes are exactly 0.5, and so are its tails there" {
+  shape = each(1e-300, 1e-20, 0.001, 0.5, 2.0, 1e15)
+  expect_median_in_the_middle(Beta(shape, shape))
+}
+
 test "an answer that would round to an end of the support is the nearest number inside" {
   expect Gamma(0.001, 1.0).quantile(0.25) == 5e-324
   expect Gamma(1e-300, 1e290).upper_quantile(1e-200) == 5e-324
