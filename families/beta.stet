@@ -113,6 +113,7 @@ pub fn Beta.density(self, x: F64) -> F64 {
 
 // The probability of a draw that is at most x.
 pub fn Beta.cumulative(self, x: F64) -> F64 {
+  claim if @alpha == @beta and x == 0.5 { result == 0.5 }
   claim terminates
   claim never panics except [did_not_converge]
 
@@ -121,6 +122,7 @@ pub fn Beta.cumulative(self, x: F64) -> F64 {
 
 // The probability of a draw that is greater than x.
 pub fn Beta.upper_tail(self, x: F64) -> F64 {
+  claim if @alpha == @beta and x == 0.5 { result == 0.5 }
   claim terminates
   claim never panics except [did_not_converge]
 
@@ -143,6 +145,7 @@ pub fn Beta.quantile(self, p: F64) -> Proportion fails InvalidProbability uses n
   claim succeeds == (0.0 < p < 1.0)
   claim if fails problem { identical(problem.value, p) }
   claim if succeeds { 0.0 < result < 1.0 }
+  claim if @alpha == @beta and p == 0.5 { succeeds and result == 0.5 }
   claim if succeeds and result < largest_proportion and @tails(result) returns tails {
     is_past_quantile(tails, p)
   }
@@ -164,6 +167,7 @@ pub fn Beta.upper_quantile(self, p: F64) -> Proportion fails InvalidProbability 
   claim succeeds == (0.0 < p < 1.0)
   claim if fails problem { identical(problem.value, p) }
   claim if succeeds { 0.0 < result < 1.0 }
+  claim if @alpha == @beta and p == 0.5 { succeeds and result == 0.5 }
   claim if succeeds and result < largest_proportion and @tails(result) returns tails {
     is_past_upper_quantile(tails, p)
   }

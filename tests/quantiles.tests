@@ -156,3 +156,22 @@ test "and at the corners of the ranges" {
     }
   }
 }
+
+// Two shapes that are drawn separately are never equal.
+test "any equal shapes have a median of 0.5, and the other quantiles keep in order" (seed: u64) {
+  var rng = random.new(seed)
+  for _ in 0..10 {
+    shape = any_shape(edit rng)
+    beta = Beta(shape, shape)
+    expect_median_in_the_middle(beta)
+
+    gap = anywhere(edit rng, 1e-16, 0.4)
+    for p in [any_probability(edit rng), 0.5 - gap, 0.5, 0.5 + gap] {
+      expect_right_and_in_order(
+        p,
+        near => (F64(beta.quantile(near)), F64(beta.upper_quantile(near))),
+        x => (beta.cumulative(x), beta.upper_tail(x)),
+      )
+    }
+  }
+}
