@@ -26,6 +26,8 @@ None.
     with an error that gives both. All other limits are accepted.
 12. A binomial's tails have no error in the two situations that README.md gives, so there its
     quantiles are the textbook's.
+13. Both quantiles of 0.5 are exactly a normal's mean. For a beta with equal shapes they're exactly
+    0.5, and so are both tails there.
 
 ## Other rules
 - A density, a cumulative probability or an upper tail at NaN is NaN. At an infinity it's the limit
@@ -40,7 +42,8 @@ None.
 - The density at an end of the support is its limit from inside. That is infinite for a gamma or
   beta shape below 1, and a density that is too large for an F64 is infinite too.
 - A continuous quantile is the F64 at which its probability is reached, which needn't be the nearest
-  to the exact answer. So `Normal(1e20, 1).quantile(0.6)` is the F64 after the mean.
+  to the exact answer. So `Normal(1e20, 1).quantile(0.6)` is the F64 after the mean. Rule 13's
+  medians are exact, even if the rounded tail reaches 0.5 before them.
 - A quantile refuses an invalid probability even if the outcome is certain.
 - A draw that fails leaves the state after the last word that it read, so the next one gets new bits.
 - Even a certain outcome, such as a Poisson mean of 0 or equal limits on a count, reads one word.

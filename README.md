@@ -143,8 +143,8 @@ hardly ever meet took about 160 ns for a normal, and 350 to 750 ns for a Poisson
 - **For a beta whose shapes are both below about 1e-13, a quantile only meets its error.** Nearly all
   the probability is at the two ends, and `cumulative` is level between them, to within rounding. For
   a p within about 1e-13 of that level, relatively, every value meets the error, and rounding picks
-  one. So the median of `Beta(1e-20, 1e-20)` is 5e-324 and not 0.5, and an answer that would round to
-  0 or 1 may come out in between.
+  one. So an answer that would round to 0 or 1 may come out in between. The one exception is the
+  median of equal shapes, which is exact.
 - **For a Poisson or binomial,** the quantile is the smallest count whose `cumulative` is at least p,
   and the upper quantile is the smallest whose `upper_tail` is at most p. Both go exactly by what
   those calls return. So where a binomial's tails are exact, as "Accuracy" lists, a tie comes out as
@@ -152,7 +152,9 @@ hardly ever meet took about 160 ns for a normal, and 350 to 750 ns for a Poisson
   then be a count off. That includes a probability of 0.1, and 54 or more fair coins anywhere but at
   their median.
 - **A larger p never gives a smaller quantile, or a larger upper quantile,** however close the two are.
-- Both quantiles of 0.5 for a normal are exactly its mean. A certain outcome is every quantile.
+- **Both quantiles of 0.5 are exactly a normal's mean, and exactly 0.5 for a beta with equal shapes,**
+  however tiny. Both of that beta's tails at 0.5 are exactly 0.5 too.
+- A certain outcome is every quantile.
 
 A quantile reads no random bits, and works out at most 64 probabilities whatever the parameters are.
 On the same kind of core, one took 3 to 50 µs.
@@ -209,9 +211,11 @@ and quantiles use no port, so a draw depends on nothing but its arguments and th
   quantile has an `upper_tail` of at most p, and the count before it doesn't.
 - For the other four, a quantile is where the computed tail crosses the probability that you asked
   for: the answer reaches it, and the F64 before it doesn't. If the answer is the first or last F64
-  of the support, or a normal's mean, the crossing may lie beyond it.
+  of the support, a normal's mean, or the median of a beta with equal shapes, the crossing may lie
+  beyond it.
 - A larger p never gives a smaller quantile or a larger upper quantile. For a p up to 0.5, the
   quantile is never above the upper quantile. Both are a normal's mean at 0.5.
+- For a beta with equal shapes, both quantiles of 0.5, and both tails at 0.5, are exactly 0.5.
 - For an odd number of fair coins, both tails are exactly 0.5 at the count (trials - 1) / 2.
 
 Those proofs don't say that any density, mass or other probability is right. So they show that a

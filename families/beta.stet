@@ -133,6 +133,7 @@ fn Beta.tails(self, x: F64) -> Tails {
   if x.is_nan() { return Tails.from_below(x) }
   if x <= 0.0 { return Tails.from_below(0.0) }
   if x >= 1.0 { return Tails.from_below(1.0) }
+  if @alpha == @beta and x == 0.5 { return Tails.from_below(0.5) }
   beta_tails(@alpha, @beta, x)
 }
 
@@ -142,15 +143,20 @@ Beta is Searchable {
 
 // The value with probability p at or below it, for a p above 0 and below 1.
 pub fn Beta.quantile(self, p: F64) -> Proportion fails InvalidProbability uses nothing {
+  spec is_middle = @alpha == @beta and p == 0.5
+
   claim succeeds == (0.0 < p < 1.0)
   claim if fails problem { identical(problem.value, p) }
   claim if succeeds { 0.0 < result < 1.0 }
-  claim if @alpha == @beta and p == 0.5 { succeeds and result == 0.5 }
+  claim if is_middle { succeeds and result == 0.5 }
   claim if succeeds and result < largest_proportion and @tails(result) returns tails {
     is_past_quantile(tails, p)
   }
 
-  claim if succeeds and result > 5e-324 and @tails(just_before(result)) returns tails {
+  claim if succeeds
+      and not is_middle
+      and result > 5e-324
+      and @tails(just_before(result)) returns tails {
     not is_past_quantile(tails, p)
   }
 
@@ -159,20 +165,25 @@ pub fn Beta.quantile(self, p: F64) -> Proportion fails InvalidProbability uses n
   claim never panics except [did_not_converge]
 
   check_probability(p)
-  find_number(self, Goal.for_quantile(p), smallest_positive, largest_proportion)
+  @find(Goal.for_quantile(p))
 }
 
 // The value with probability p above it, for a p above 0 and below 1.
 pub fn Beta.upper_quantile(self, p: F64) -> Proportion fails InvalidProbability uses nothing {
+  spec is_middle = @alpha == @beta and p == 0.5
+
   claim succeeds == (0.0 < p < 1.0)
   claim if fails problem { identical(problem.value, p) }
   claim if succeeds { 0.0 < result < 1.0 }
-  claim if @alpha == @beta and p == 0.5 { succeeds and result == 0.5 }
+  claim if is_middle { succeeds and result == 0.5 }
   claim if succeeds and result < largest_proportion and @tails(result) returns tails {
     is_past_upper_quantile(tails, p)
   }
 
-  claim if succeeds and result > 5e-324 and @tails(just_before(result)) returns tails {
+  claim if succeeds
+      and not is_middle
+      and result > 5e-324
+      and @tails(just_before(result)) returns tails {
     not is_past_upper_quantile(tails, p)
   }
 
@@ -181,7 +192,21 @@ pub fn Beta.upper_quantile(self, p: F64) -> Proportion fails InvalidProbability 
   claim never panics except [did_not_converge]
 
   check_probability(p)
-  find_number(self, Goal.for_upper_quantile(p), smallest_positive, largest_proportion)
+  @find(Goal.for_upper_quantile(p))
+}
+
+// With equal shapes, the rounded tails can reach 0.5 well before the middle, so a search would miss
+// it. Searching only one side of the middle keeps the other quantiles in order with it.
+fn Beta.find(self, goal: Goal) -> F64 {
+  if @alpha != @beta {
+    return find_number(self, goal, smallest_positive, largest_proportion)
+  }
+
+  match goal {
+    :below(p) if p == 0.5 => 0.5
+    :below(_) => find_number(self, goal, smallest_positive, 0.5)
+    :above(_) => find_number(self, goal, 0.5, largest_proportion)
+  }
 }
 
 // An interval never comes out backwards, however close its probabilities are.
@@ -192,4 +217,6 @@ pub proof fn quantiles_are_in_order(beta: Beta, p: F64, q: F64) {
   claim if p <= 0.5 and beta.quantile(p) returns x and beta.upper_quantile(p) returns y { x <= y }
 
   numbers_keep_order(beta, p, q, smallest_positive, largest_proportion)
+  numbers_keep_order(beta, p, q, smallest_positive, 0.5)
+  numbers_keep_order(beta, p, q, 0.5, largest_proportion)
 }
