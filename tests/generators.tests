@@ -3,8 +3,7 @@ import distributions { Beta, Binomial, Exponential, Gamma, Normal, Poisson }
 import ../demo/joined_words { join_words }
 import ./fit { continuous_misfit, count_misfit, misfit_limit }
 import ./helpers { sample_size, split_mix }
-
-const readme: [u8] = embed "../README.md"
+import ./readme { readme }
 
 table Generator | name_in_readme: Str    | shift: Int {
   congruential  | "linear congruential"  | 32
