@@ -1,8 +1,6 @@
 import distributions { Exponential, InvalidParameter, TooManyRejections }
 import ./fit { continuous_misfit, misfit_limit }
-import ./helpers {
-  for_extreme_bits, integral, is_close, mean_words, not_finite, sample_size, split_mix,
-}
+import ./helpers { for_extreme_bits, integral, is_close, mean_words, not_finite, sample_size }
 
 test "a rate that isn't finite or in range is refused" {
   for rate in not_finite.list() + [0.0, -1.0, 9e-291, 2e290] {
@@ -33,20 +31,6 @@ test "extreme bits give finite, positive draws" {
     x = waits.draw_from(() => tape.next()) catch _ { return }
     expect x.is_finite() and x > 0.0
   })
-}
-
-test "both ways to pass a generator give the same draws" (seed: u64) {
-  waits = Exponential(2.0)
-  var state = seed, other = seed
-  for _ in 0..100 {
-    expect waits.draw(edit state, split_mix) == waits.draw_from(() => {
-      (word, after) = split_mix(other)
-      other = after
-      word
-    })
-  }
-
-  expect state == other
 }
 
 test "a draw reads fewer than 1.05 words on average" {

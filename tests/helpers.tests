@@ -1,6 +1,8 @@
 // Sources of bits, and checks that the tests of every distribution share.
+import distributions { Beta, Binomial, Exponential, Gamma, Normal, Poisson }
 import math
 import random
+import ./samplers { Sampler }
 
 // Plays back a list of words, over and over.
 pub type Tape { words: List<u64>, pub readonly used: Size = 0 } where not words.is_empty()
@@ -29,22 +31,41 @@ pub fn split_mix(state: u64) -> (u64, u64) {
   (twice ^ (twice >> 31), after)
 }
 
-// The average number of uniform words that a draw reads.
-pub fn mean_words<E>(draw: fn(edit Counted) fails E) -> F64 fails E {
-  draws = 10_000
-  var source = Counted {}
-  for _ in 0..draws { draw(edit source) }
-  F64(source.used) / F64(draws)
-}
+// The same generator, in the form that changes itself. It also counts the words that it gives.
+pub type SplitMix { pub readonly state: u64, used: Size = 0 }
 
-// A generator that counts the words that it gives.
-pub type Counted { state: u64 = 1, used: Size = 0 }
+pub fn SplitMix.new(seed: u64) -> SplitMix { SplitMix { state: seed } }
 
-pub fn Counted.next(edit self) -> u64 {
+pub fn SplitMix.next(edit self) -> u64 {
   (word, after) = split_mix(@state)
   @state = after
   @used += 1
   word
+}
+
+// The average number of uniform words that a draw reads.
+pub fn mean_words<E>(draw: fn(edit SplitMix) fails E) -> F64 fails E {
+  draws = 10_000
+  var source = SplitMix(1)
+  for _ in 0..draws { draw(edit source) }
+  F64(source.used) / F64(draws)
+}
+
+// One sampler for each method of each distribution. The Poisson's inversion gets `small_mean`.
+// A checksum in replay.tests depends on these parameters and their order.
+pub fn each_method(small_mean: F64) -> List<Sampler> {
+  [
+    :normal(Normal(1.0, 2.0)),
+    :exponential(Exponential(3.0)),
+    :gamma(Gamma(0.2, 2.0)),
+    :gamma(Gamma(5.0, 2.0)),
+    :beta(Beta(0.2, 3.0)),
+    :beta(Beta(40.0, 960.0)),
+    :poisson(Poisson(small_mean)),
+    :poisson(Poisson(1e12)),
+    :binomial(Binomial(12, 0.7)),
+    :binomial(Binomial(1000, 0.3)),
+  ]
 }
 
 // Calls `use` with every sequence of four words from a set that reaches the ends of the uniform

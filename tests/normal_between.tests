@@ -53,26 +53,6 @@ test "limits that are NaN, backwards or equal are refused before any bits are re
   panic("the limits were accepted")
 }
 
-test "a seed gives the same draws on every run, by both ways of supplying bits" {
-  normal = Normal(5.0, 3.0)
-  var state: u64 = 2027, other: u64 = 2027, checksum: u64 = 0
-  for (low, high) in [(0.0, infinity), (4.0, 4.5), (-infinity, -30.0)] {
-    for _ in 0..1000 {
-      x = normal.draw_between(low, high, edit state, split_mix)
-      expect x == normal.draw_between_from(low, high, () => {
-        (word, after) = split_mix(other)
-        other = after
-        word
-      })
-
-      expect state == other
-      checksum = split_mix(checksum ^ x.bits()).0
-    }
-  }
-
-  expect checksum == 1_089_432_061_061_088_801
-}
-
 fn misfit(normal: Normal, low: F64, high: F64, cumulative: fn(F64) -> F64) -> F64 {
   continuous_misfit(
     sample_size,

@@ -61,26 +61,6 @@ test "limits that hold no possible count are refused before any bits are read" {
   panic("the limits were accepted")
 }
 
-test "a seed gives the same draws on every run, by both ways of supplying bits" {
-  var state: u64 = 2027, other: u64 = 2027, checksum: u64 = 0
-  for (mean, low, high) in [(2.5, 1, 6), (2.5, 20, most), (1e6, 0, 990_000)] {
-    poisson = Poisson(mean)
-    for _ in 0..1000 {
-      count = poisson.draw_between(low, high, edit state, split_mix)
-      expect count == poisson.draw_between_from(low, high, () => {
-        (word, after) = split_mix(other)
-        other = after
-        word
-      })
-
-      expect state == other
-      checksum = split_mix(checksum ^ u64(count)).0
-    }
-  }
-
-  expect checksum == 18_363_074_896_195_068_293
-}
-
 // The misfit of the draws' distances above `origin`.
 fn misfit(poisson: Poisson, low: Int, high: Int, origin: Int, cumulative: fn(Int) -> F64) -> F64 {
   count_misfit(

@@ -61,38 +61,6 @@ test "any binomial's cumulative probability steps up by the mass" (seed: u64) {
   }
 }
 
-// One draw by each method of each distribution.
-fn draw_from_each(edit state: u64) -> List<F64> {
-  [
-    Normal(1.0, 2.0).draw(edit state, split_mix),
-    Exponential(3.0).draw(edit state, split_mix),
-    Gamma(0.2, 2.0).draw(edit state, split_mix),
-    Gamma(5.0, 2.0).draw(edit state, split_mix),
-    Beta(0.2, 3.0).draw(edit state, split_mix),
-    Beta(40.0, 960.0).draw(edit state, split_mix),
-    F64(Poisson(4.0).draw(edit state, split_mix)),
-    F64(Poisson(1e12).draw(edit state, split_mix)),
-    F64(Binomial(12, 0.7).draw(edit state, split_mix)),
-    F64(Binomial(1000, 0.3).draw(edit state, split_mix)),
-  ]
-}
-
-test "the same state gives the same draws, and ends in the same state" (seed: u64) {
-  var first = seed, second = seed
-  expect draw_from_each(edit first) == draw_from_each(edit second)
-  expect first == second
-}
-
-// Users replay simulations from their seeds, so a change that alters this number breaks them.
-test "a seed's draws never change" {
-  var state: u64 = 2027, checksum: u64 = 0
-  for _ in 0..20_000 {
-    for draw in draw_from_each(edit state) { checksum = split_mix(checksum ^ draw.bits()).0 }
-  }
-
-  expect checksum == 5_241_143_265_011_325_533
-}
-
 test "nor do they for parameters from all over their ranges" {
   var rng = random.new(2027), state: u64 = 2027, checksum: u64 = 0
   for _ in 0..20_000 {
