@@ -1,90 +1,47 @@
 // Checks samples that are large enough to show a bias of 0.1%, and that reach the ziggurats' tails.
 import distributions { Beta, Binomial, Exponential, Gamma, Normal, Poisson }
-import ../tests/fit { continuous_misfit, count_misfit, misfit_limit }
+import random
+import ../tests/fit { misfit_limit }
+import ../tests/samplers { Sampler }
 
 const size = 10_000_000
 
-fn measure() -> Map<Text, F64> {
-  var misfits = Map<Text, F64>()
-
-  normal = Normal(0.0, 1.0)
-  misfits["normal"] = continuous_misfit(
-    size,
-    (edit rng) => normal.draw_from(() => rng.next()),
-    x => normal.cumulative(x),
-  )
-
-  exponential = Exponential(1.0)
-  misfits["exponential"] = continuous_misfit(
-    size,
-    (edit rng) => exponential.draw_from(() => rng.next()),
-    x => exponential.cumulative(x),
-  )
+fn samplers_by_name() -> Map<Text, Sampler> {
+  var samplers = Map<Text, Sampler>()
+  samplers["normal"] = :normal(Normal(0.0, 1.0))
+  samplers["exponential"] = :exponential(Exponential(1.0))
 
   for shape in [0.01, 1.0, 1e15] {
-    gamma = Gamma(shape, 1.0)
-    misfits["gamma {shape}"] = continuous_misfit(
-      size,
-      (edit rng) => gamma.draw_from(() => rng.next()),
-      x => gamma.cumulative(x),
-    )
-
-    beta = Beta(shape, 3.0 * shape.sqrt())
-    misfits["beta {shape}"] = continuous_misfit(
-      size,
-      (edit rng) => beta.draw_from(() => rng.next()),
-      x => beta.cumulative(x),
-    )
+    samplers["gamma {shape}"] = :gamma(Gamma(shape, 1.0))
+    samplers["beta {shape}"] = :beta(Beta(shape, 3.0 * shape.sqrt()))
   }
 
   for trials in [19, 23, 1_000_000_000_000_000] {
-    poisson = Poisson(F64(trials) * 0.5)
-    misfits["Poisson {poisson.mean}"] = count_misfit(
-      size,
-      (edit rng) => poisson.draw_from(() => rng.next()),
-      count => poisson.cumulative(count),
-    )
-
-    binomial = Binomial(trials, 0.54)
-    misfits["binomial {trials}"] = count_misfit(
-      size,
-      (edit rng) => binomial.draw_from(() => rng.next()),
-      count => binomial.cumulative(count),
-    )
+    mean = F64(trials) * 0.5
+    samplers["Poisson {mean}"] = :poisson(Poisson(mean))
+    samplers["binomial {trials}"] = :binomial(Binomial(trials, 0.54))
   }
 
-  misfits
-}
-
-// Each pair of limits gets a mixture of ordinary draws and the curve's, or else the curve's alone.
-fn measure_between_limits(edit misfits: Map<Text, F64>) {
-  normal = Normal(0.0, 1.0)
+  // Each pair of limits gets a mixture of ordinary draws and the curve's, or the curve's alone.
   for (low, high) in [(-0.5, 0.7), (8.0, F64.infinity())] {
-    (all, beyond) = (normal.upper_tail(low), normal.upper_tail(high))
-    misfits["normal from {low} to {high}"] = continuous_misfit(
-      size,
-      (edit rng) => normal.draw_between_from(low, high, () => rng.next()),
-      x => (all - normal.upper_tail(x)) / (all - beyond),
-    )
+    samplers["normal from {low} to {high}"] = :normal_between(Normal(0.0, 1.0), low, high)
   }
 
   for (mean, low, high) in [(2.5, 4, 12), (1e15, 10.pow(15) + 10.pow(8), Int.max_value())] {
-    poisson = Poisson(mean)
-    (all, beyond) = (poisson.upper_tail(low - 1), poisson.upper_tail(high))
-    misfits["Poisson {mean} from {low} to {high}"] = count_misfit(
-      size,
-      (edit rng) => poisson.draw_between_from(low, high, () => rng.next()),
-      count => (all - poisson.upper_tail(count)) / (all - beyond),
-    )
+    samplers["Poisson {mean} from {low} to {high}"] = :poisson_between(Poisson(mean), low, high)
   }
+
+  samplers
 }
 
 fn main() -> u8 {
-  var misfits = measure()
-  measure_between_limits(edit misfits)
-  for name, misfit in misfits {
+  var all_fit = true
+  for name, sampler in samplers_by_name() {
+    var rng = random.new(size)
+    misfit = sampler.misfit(size, () => rng.next())
     Console.print("{name}: {misfit.to_fixed(2)} standard errors")
+    all_fit = all_fit and misfit < misfit_limit
   }
 
-  if misfits.all((_, misfit) => misfit < misfit_limit) { 0 } else { 1 }
+  if all_fit { 0 } else { 1 }
 }

@@ -1,39 +1,11 @@
 import distributions { Beta, InvalidParameter, TooManyRejections }
-import ./fit { continuous_misfit, misfit_limit }
-import ./helpers {
-  for_extreme_bits, integral, is_close, mean_words, not_finite, sample_size, split_mix,
-}
+import ./helpers { for_extreme_bits, integral, is_close, mean_words, not_finite }
 
 test "a shape that isn't finite or in range is refused" {
   for shape in not_finite.list() + [0.0, -1.0, 9e-301, 1.1e15] {
     expect Beta(shape, 1.0) fails InvalidParameter { name: "alpha", .. }
     expect Beta(1.0, shape) fails InvalidParameter { name: "beta", .. }
   }
-}
-
-fn misfit_of(beta: Beta) -> F64 {
-  continuous_misfit(
-    sample_size,
-    (edit rng) => beta.draw_from(() => rng.next()),
-    x => beta.cumulative(x),
-  )
-}
-
-test "draws follow the cumulative probabilities" {
-  expect misfit_of(Beta(each(0.3, 1.0, 12.0, 700.0), each(0.5, 2.0, 9000.0))) < misfit_limit
-}
-
-test "draws follow them at the extreme shapes" {
-  expect misfit_of(Beta(each(1e-300, 0.002, 1e15), each(3e-300, 1.0, 1e15))) < misfit_limit
-}
-
-test "with two tiny shapes, draws are next to 0 and 1 in the shapes' proportion" {
-  beta = Beta(1e-300, 3e-300)
-  var state: u64 = 1
-  draws = List.filled_by(10_000, _ => F64(beta.draw(edit state, split_mix)))
-  high = draws.count(x => x == 1.0.nextafter(0.0))
-  expect 2300 < high < 2700
-  expect draws.count(x => x == 5e-324) == 10_000 - high
 }
 
 test "extreme bits give draws strictly between 0 and 1" {

@@ -1,9 +1,6 @@
 import distributions { Binomial, InvalidParameter, TooManyRejections }
 import math
-import ./fit { count_misfit, misfit_limit }
-import ./helpers { Tape, for_extreme_bits, is_close, not_finite, sample_size, split_mix, word_at }
-
-const most_trials = 1_000_000_000_000_000
+import ./helpers { Tape, for_extreme_bits, is_close, most_trials, not_finite, split_mix, word_at }
 
 test "trials or a probability that isn't finite or in range is refused" {
   for trials in [Int.min_value(), -1, most_trials + 1, Int.max_value()] {
@@ -13,22 +10,6 @@ test "trials or a probability that isn't finite or in range is refused" {
   for probability in not_finite.list() + [-5e-324, 1.0.nextafter(2.0)] {
     expect Binomial(1, probability) fails InvalidParameter { name: "probability", .. }
   }
-}
-
-fn misfit_of(binomial: Binomial) -> F64 {
-  count_misfit(
-    sample_size,
-    (edit rng) => binomial.draw_from(() => rng.next()),
-    count => binomial.cumulative(count),
-  )
-}
-
-test "draws follow the cumulative probabilities" {
-  expect misfit_of(Binomial(each(1, 19, 20, 5000), each(0.001, 0.5, 0.8))) < misfit_limit
-}
-
-test "draws follow them with the most trials" {
-  expect misfit_of(Binomial(most_trials, each(3e-15, 2e-14, 0.3, 1.0 - 3e-15))) < misfit_limit
 }
 
 test "a certain outcome is always drawn" (word: u64) {

@@ -1,8 +1,7 @@
 import distributions { Binomial, InvalidProbability, Poisson }
 import random
-import ./helpers { any_probability, anywhere, invalid_probabilities }
+import ./helpers { any_probability, anywhere, invalid_probabilities, most_trials }
 
-const most_trials = 1_000_000_000_000_000
 const extreme_probabilities = [5e-324, 1e-300, 0.5, 0.999, 1.0.nextafter(0.0)]
 
 test "quantiles give staffing levels" {

@@ -1,6 +1,5 @@
 import distributions { Exponential, InvalidParameter, TooManyRejections }
-import ./fit { continuous_misfit, misfit_limit }
-import ./helpers { for_extreme_bits, integral, is_close, mean_words, not_finite, sample_size }
+import ./helpers { for_extreme_bits, integral, is_close, mean_words, not_finite }
 
 test "a rate that isn't finite or in range is refused" {
   for rate in not_finite.list() + [0.0, -1.0, 9e-291, 2e290] {
@@ -12,17 +11,6 @@ test "a refusal says what would be accepted" {
   message = "{InvalidParameter { name: "rate", value: -1.0, low: 1e-290, high: 1e290 }}"
   expect message == "rate must be from 1e-290 to 1e+290, but it is -1"
   expect Exponential(-1.0) fails problem and "{problem}" == message
-}
-
-test "draws follow the cumulative probabilities" {
-  waits = Exponential(each(1e-290, 0.25, 1e290))
-  misfit = continuous_misfit(
-    sample_size,
-    (edit rng) => waits.draw_from(() => rng.next()),
-    x => { waits.cumulative(x) },
-  )
-
-  expect misfit < misfit_limit
 }
 
 test "extreme bits give finite, positive draws" {

@@ -1,6 +1,5 @@
 import distributions { Gamma, InvalidParameter, TooManyRejections }
-import ./fit { continuous_misfit, misfit_limit }
-import ./helpers { for_extreme_bits, integral, is_close, mean_words, not_finite, sample_size }
+import ./helpers { for_extreme_bits, integral, is_close, mean_words, not_finite }
 
 test "a shape or a scale that isn't finite or in range is refused" {
   for shape in not_finite.list() + [0.0, -1.0, 9e-301, 1.1e15] {
@@ -15,22 +14,6 @@ test "a shape or a scale that isn't finite or in range is refused" {
 test "if both are invalid, the shape is reported" {
   expect Gamma(-1.0, -2.0) fails problem
     and problem == InvalidParameter { name: "shape", value: -1.0, low: 1e-300, high: 1e15 }
-}
-
-fn misfit_of(gamma: Gamma) -> F64 {
-  continuous_misfit(
-    sample_size,
-    (edit rng) => gamma.draw_from(() => rng.next()),
-    x => gamma.cumulative(x),
-  )
-}
-
-test "draws follow the cumulative probabilities" {
-  expect misfit_of(Gamma(each(0.05, 0.5, 0.999, 1.0, 2.5, 40.0, 1e4, 1e15), 3.0)) < misfit_limit
-}
-
-test "draws follow them at the extreme scales, even if they would underflow before scaling" {
-  expect misfit_of(Gamma(each(1e-300, 0.001, 1.0, 1e15), each(1e-290, 1e290))) < misfit_limit
 }
 
 test "a draw that underflows is the smallest positive number" {

@@ -1,9 +1,10 @@
 // A draw can't tell that its generator falls short, so README.md is the only warning a user gets.
 import distributions { Beta, Binomial, Exponential, Gamma, Normal, Poisson }
 import ../demo/joined_words { join_words }
-import ./fit { continuous_misfit, count_misfit, misfit_limit }
+import ./fit { misfit_limit }
 import ./helpers { sample_size, split_mix }
 import ./readme { readme }
+import ./samplers { Sampler }
 
 table Generator | name_in_readme: Str    | shift: Int {
   congruential  | "linear congruential"  | 32
@@ -102,54 +103,23 @@ test "joined words give the right means and shares" {
   expect_share(0.025, (edit state) => normal.draw_from(() => generator.joined(edit state)) > 1.96)
 }
 
-// Measures a sample by each method of each distribution.
-fn misfits(bits: fn() -> u64) -> List<F64> {
-  (normal, waits) = (Normal(0.0, 1.0), Exponential(1.0))
-  var found: List<F64> = [
-    continuous_misfit(sample_size, (edit _) => normal.draw_from(bits), x => normal.cumulative(x)),
-    continuous_misfit(sample_size, (edit _) => waits.draw_from(bits), x => waits.cumulative(x)),
-  ]
-
+test "with joined words, every kind of draw follows its distribution" {
+  var samplers: List<Sampler> = [:normal(Normal(0.0, 1.0)), :exponential(Exponential(1.0))]
   for shape in [0.5, 41.0] {
-    (gamma, beta) = (Gamma(shape, 1.0), Beta(shape, 961.0))
-    found.extend([
-      continuous_misfit(sample_size, (edit _) => gamma.draw_from(bits), x => gamma.cumulative(x)),
-      continuous_misfit(sample_size, (edit _) => beta.draw_from(bits), x => beta.cumulative(x)),
-    ])
+    samplers.extend([:gamma(Gamma(shape, 1.0)), :beta(Beta(shape, 961.0))])
   }
 
   for mean in [2.5, 40.0] {
-    (poisson, binomial) = (Poisson(mean), Binomial(1000, mean / 1000.0))
-    found.extend([
-      count_misfit(sample_size, (edit _) => poisson.draw_from(bits), n => poisson.cumulative(n)),
-      count_misfit(sample_size, (edit _) => binomial.draw_from(bits), n => binomial.cumulative(n)),
-    ])
+    samplers.extend([:poisson(Poisson(mean)), :binomial(Binomial(1000, mean / 1000.0))])
   }
 
-  found
-}
+  // These limits get a mixture of ordinary draws and the fitted curve's.
+  samplers.push(:normal_between(Normal(0.0, 1.0), 1.0, F64.infinity()))
+  samplers.push(:poisson_between(Poisson(2.5), 5, Int.max_value()))
 
-// These limits get a mixture of ordinary draws and the fitted curve's.
-fn misfits_between_limits(bits: fn() -> u64) -> List<F64> {
-  (normal, poisson) = (Normal(0.0, 1.0), Poisson(2.5))
-  [
-    continuous_misfit(
-      sample_size,
-      (edit _) => normal.draw_between_from(1.0, F64.infinity(), bits),
-      x => 1.0 - normal.upper_tail(x) / normal.upper_tail(1.0),
-    ),
-    count_misfit(
-      sample_size,
-      (edit _) => poisson.draw_between_from(5, Int.max_value(), bits),
-      n => 1.0 - poisson.upper_tail(n) / poisson.upper_tail(4),
-    ),
-  ]
-}
-
-test "with joined words, every kind of draw follows its distribution" {
   generator = each(Generator.all)
   var state: u64 = 2027
-  found = misfits(() => generator.joined(edit state))
-    + misfits_between_limits(() => generator.joined(edit state))
-  expect found.all(misfit => misfit < misfit_limit)
+  for sampler in samplers {
+    expect sampler.misfit(sample_size, () => generator.joined(edit state)) < misfit_limit
+  }
 }

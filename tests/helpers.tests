@@ -2,6 +2,7 @@
 import distributions { Beta, Binomial, Exponential, Gamma, Normal, Poisson }
 import math
 import random
+import ./fit { misfit_limit }
 import ./samplers { Sampler }
 
 // Plays back a list of words, over and over.
@@ -20,6 +21,7 @@ pub fn word_at(fraction: F64) -> u64 {
 }
 
 pub const sample_size = 200_000
+pub const most_trials = 1_000_000_000_000_000
 pub const not_finite = [F64.nan(), F64.infinity(), -F64.infinity()]
 pub const invalid_probabilities = not_finite.list() + [0.0, -0.0, 1.0, -0.1, 1.5, -5e-324]
 
@@ -124,4 +126,10 @@ pub fn is_close(actual: F64, expected: F64, error: F64) -> Bool {
 pub fn is_share(count: Int, share: F64) -> Bool {
   size = F64(sample_size)
   (F64(count) / size).is_near(share, 4.0 * (share * (1.0 - share) / size).sqrt())
+}
+
+// Expects a sample from uniform bits to follow the distribution's own probabilities.
+pub fn expect_good_fit(sampler: Sampler) {
+  var rng = random.new(sample_size)
+  expect sampler.misfit(sample_size, () => rng.next()) < misfit_limit
 }

@@ -1,6 +1,5 @@
 import distributions { InvalidParameter, Normal, TooManyRejections }
-import ./fit { continuous_misfit, misfit_limit }
-import ./helpers { for_extreme_bits, integral, is_close, mean_words, not_finite, sample_size }
+import ./helpers { for_extreme_bits, integral, is_close, mean_words, not_finite }
 
 test "a mean or a standard deviation that isn't finite or in range is refused" {
   for mean in not_finite.list() + [-2e290, 2e290] {
@@ -10,17 +9,6 @@ test "a mean or a standard deviation that isn't finite or in range is refused" {
   for deviation in not_finite.list() + [0.0, -1.0, 9e-291, 2e290] {
     expect Normal(0.0, deviation) fails InvalidParameter { name: "standard_deviation", .. }
   }
-}
-
-test "draws follow the cumulative probabilities" {
-  (mean, deviation) = each((0.0, 1.0), (170.0, 7.5), (-1e290, 1e290), (0.0, 1e-290), (1e16, 1.0))
-  normal = Normal(mean, deviation)
-  misfit = continuous_misfit(
-    sample_size,
-    (edit rng) => normal.draw_from(() => rng.next()),
-    x => normal.cumulative(x),
-  )
-  expect misfit < misfit_limit
 }
 
 test "extreme bits give finite draws" {

@@ -1,7 +1,9 @@
 import distributions { InvalidLimits, Normal, TooManyRejections }
 import random
 import ./fit { continuous_misfit, misfit_limit }
-import ./helpers { anywhere, for_extreme_bits, is_share, mean_words, sample_size, split_mix }
+import ./helpers {
+  anywhere, expect_good_fit, for_extreme_bits, is_share, mean_words, sample_size, split_mix,
+}
 
 const infinity = F64.infinity()
 
@@ -53,12 +55,12 @@ test "limits that are NaN, backwards or equal are refused before any bits are re
   panic("the limits were accepted")
 }
 
-fn misfit(normal: Normal, low: F64, high: F64, cumulative: fn(F64) -> F64) -> F64 {
-  continuous_misfit(
-    sample_size,
-    (edit rng) => normal.draw_between_from(low, high, () => rng.next()),
-    cumulative,
-  )
+// Expects draws between the limits to follow these cumulative probabilities.
+fn expect_values_follow(normal: Normal, low: F64, high: F64, cumulative: fn(F64) -> F64) {
+  var rng = random.new(sample_size)
+  draws =
+    List.filled_by(sample_size, _ => F64(normal.draw_between_from(low, high, () => rng.next())))
+  expect continuous_misfit(draws, cumulative) < misfit_limit
 }
 
 test "draws follow the distribution between wide, narrow and distant limits, on either side" {
@@ -74,31 +76,30 @@ test "draws follow the distribution between wide, narrow and distant limits, on 
     (35.0, 35.05),
   )
   normal = Normal(5.0, 3.0)
-
-  (low, high) = (5.0 + 3.0 * from, 5.0 + 3.0 * to)
-  (all, beyond) = (normal.upper_tail(low), normal.upper_tail(high))
-  expect misfit(normal, low, high, x => (all - normal.upper_tail(x)) / (all - beyond))
-    < misfit_limit
+  expect_good_fit(:normal_between(normal, 5.0 + 3.0 * from, 5.0 + 3.0 * to))
 
   (left, right) = (5.0 - 3.0 * to, 5.0 - 3.0 * from)
   (before, up_to) = (normal.cumulative(left), normal.cumulative(right))
-  expect misfit(normal, left, right, x => (normal.cumulative(x) - before) / (up_to - before))
-    < misfit_limit
+  expect_values_follow(normal, left, right, x => (normal.cumulative(x) - before) / (up_to - before))
 }
 
 // At z deviations from the mean, the tail falls by a factor of e in every 1 / z deviations.
 test "where the tail's probability underflows, draws fall away from the limit exponentially" {
   (gap, deviation) = each((1e4, 1.0), (1e20, 1.0), (1e290, 1e100), (1e290, 1e-10))
   scale = deviation * (deviation / gap)
-  expect misfit(Normal(-gap, deviation), 0.0, infinity, x => -(-x / scale).expm1()) < misfit_limit
-  expect misfit(Normal(gap, deviation), -scale, 0.0, x => (x / scale + 1.0).expm1() / 1.0.expm1())
-    < misfit_limit
+  expect_values_follow(Normal(-gap, deviation), 0.0, infinity, x => -(-x / scale).expm1())
+  expect_values_follow(
+    Normal(gap, deviation),
+    -scale,
+    0.0,
+    x => (x / scale + 1.0).expm1() / 1.0.expm1(),
+  )
 }
 
 test "limits that are too close for the density to change give uniform draws" {
   normal = each(Normal(5.0, 3.0), Normal(0.0, 1e290), Normal(-1e290, 1e290))
   width = each(1e-20, 1e-300)
-  expect misfit(normal, 0.0, width, x => x / width) < misfit_limit
+  expect_values_follow(normal, 0.0, width, x => x / width)
 }
 
 test "values from outside don't round to a limit and pile up there" {

@@ -1,22 +1,11 @@
 import distributions { InvalidParameter, Poisson, TooManyRejections }
 import math
-import ./fit { count_misfit, misfit_limit }
-import ./helpers { Tape, for_extreme_bits, is_close, not_finite, sample_size, split_mix, word_at }
+import ./helpers { Tape, for_extreme_bits, is_close, not_finite, split_mix, word_at }
 
 test "a mean that isn't finite or in range is refused" {
   for mean in not_finite.list() + [-5e-324, 1.1e15] {
     expect Poisson(mean) fails InvalidParameter { name: "mean", .. }
   }
-}
-
-test "draws follow the cumulative probabilities" {
-  poisson = Poisson(each(0.001, 1.0, 9.999, 10.0, 14.05, 250.5, 1e6, 1e15))
-  misfit = count_misfit(
-    sample_size,
-    (edit rng) => poisson.draw_from(() => rng.next()),
-    count => poisson.cumulative(count),
-  )
-  expect misfit < misfit_limit
 }
 
 test "a mean of 0 always gives 0" (word: u64) {

@@ -1,7 +1,9 @@
 import distributions { InvalidCountLimits, Poisson, TooManyRejections }
 import random
 import ./fit { count_misfit, misfit_limit }
-import ./helpers { anywhere, for_extreme_bits, is_share, mean_words, sample_size, split_mix }
+import ./helpers {
+  anywhere, expect_good_fit, for_extreme_bits, is_share, mean_words, sample_size, split_mix,
+}
 
 const most = Int.max_value()
 
@@ -61,13 +63,21 @@ test "limits that hold no possible count are refused before any bits are read" {
   panic("the limits were accepted")
 }
 
-// The misfit of the draws' distances above `origin`.
-fn misfit(poisson: Poisson, low: Int, high: Int, origin: Int, cumulative: fn(Int) -> F64) -> F64 {
-  count_misfit(
+// Expects the draws' distances above `origin` to follow these cumulative probabilities. An F64
+// holds such a distance even where it can't hold the count.
+fn expect_counts_follow(
+  poisson: Poisson,
+  low: Int,
+  high: Int,
+  origin: Int,
+  cumulative: fn(Int) -> F64,
+) {
+  var rng = random.new(sample_size)
+  distances = List.filled_by(
     sample_size,
-    (edit rng) => poisson.draw_between_from(low, high, () => rng.next()) - origin,
-    cumulative,
+    _ => F64(poisson.draw_between_from(low, high, () => rng.next()) - origin),
   )
+  expect count_misfit(distances, cumulative) < misfit_limit
 }
 
 // The model multiplies each mass by mean / count to get the next, so it needs no tail and works
@@ -98,7 +108,7 @@ test "draws keep the counts' relative chances, however unlikely the limits are" 
   }
 
   whole = totals[totals.size - 1]
-  expect misfit(Poisson(mean), low, high, first, step => totals[step + 1] / whole) < misfit_limit
+  expect_counts_follow(Poisson(mean), low, high, first, step => totals[step + 1] / whole)
 }
 
 test "with a large mean, draws follow the tails between the limits, on either side" {
@@ -108,13 +118,16 @@ test "with a large mean, draws follow the tails between the limits, on either si
     (poisson.mean + z * poisson.mean.sqrt()).to_int() else panic("a count fits in an Int")
   })
 
-  (all, beyond) = (poisson.upper_tail(at[0] - 1), poisson.upper_tail(at[1]))
-  expect misfit(poisson, at[0], at[1], 0, k => (all - poisson.upper_tail(k)) / (all - beyond))
-    < misfit_limit
+  expect_good_fit(:poisson_between(poisson, at[0], at[1]))
 
   (before, up_to) = (poisson.cumulative(at[2] - 1), poisson.cumulative(at[3]))
-  expect misfit(poisson, at[2], at[3], 0, k => (poisson.cumulative(k) - before) / (up_to - before))
-    < misfit_limit
+  expect_counts_follow(
+    poisson,
+    at[2],
+    at[3],
+    0,
+    k => (poisson.cumulative(k) - before) / (up_to - before),
+  )
 }
 
 const corners = [Int.min_value(), 0, 1, 10, 10.pow(15), 1 << 53, most - 1, most]

@@ -1,5 +1,6 @@
-// Lets one test make any kind of draw.
+// Lets one test make any kind of draw. This isn't a .tests file, since test/'s script uses it too.
 import distributions { Beta, Binomial, Exponential, Gamma, Normal, Poisson }
+import ./fit { continuous_misfit, count_misfit }
 
 // A distribution to draw from, with any limits. Its counts come as F64s, which are exact up to
 // 2^53.
@@ -36,5 +37,27 @@ pub fn Sampler.draw_from(self, bits: fn() -> u64) -> F64 {
     :binomial(binomial) => F64(binomial.draw_from(bits))
     :normal_between(normal, low, high) => normal.draw_between_from(low, high, bits)
     :poisson_between(poisson, low, high) => F64(poisson.draw_between_from(low, high, bits))
+  }
+}
+
+// Draws a sample, and measures how far it is from the distribution's own probabilities. Between
+// limits it goes by the upper tails, so the limits mustn't be far out in the lower one.
+pub fn Sampler.misfit(self, size: Size, bits: fn() -> u64) -> F64 {
+  sample = List.filled_by(size, _ => @draw_from(bits))
+  match self {
+    :normal(normal) => continuous_misfit(sample, x => normal.cumulative(x))
+    :exponential(exponential) => continuous_misfit(sample, x => exponential.cumulative(x))
+    :gamma(gamma) => continuous_misfit(sample, x => gamma.cumulative(x))
+    :beta(beta) => continuous_misfit(sample, x => beta.cumulative(x))
+    :poisson(poisson) => count_misfit(sample, count => poisson.cumulative(count))
+    :binomial(binomial) => count_misfit(sample, count => binomial.cumulative(count))
+    :normal_between(normal, low, high) => {
+      (all, beyond) = (normal.upper_tail(low), normal.upper_tail(high))
+      continuous_misfit(sample, x => (all - normal.upper_tail(x)) / (all - beyond))
+    }
+    :poisson_between(poisson, low, high) => {
+      (all, beyond) = (poisson.upper_tail(low - 1), poisson.upper_tail(high))
+      count_misfit(sample, count => (all - poisson.upper_tail(count)) / (all - beyond))
+    }
   }
 }
