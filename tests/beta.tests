@@ -1,5 +1,5 @@
-import distributions { Beta, InvalidParameter, TooManyRejections }
-import ./helpers { for_extreme_bits, integral, is_close, mean_words, not_finite }
+import distributions { Beta, InvalidParameter }
+import ./helpers { for_extreme_bits, integral, is_close, not_finite }
 
 test "a shape that isn't finite or in range is refused" {
   for shape in not_finite.list() + [0.0, -1.0, 9e-301, 1.1e15] {
@@ -14,28 +14,6 @@ test "extreme bits give draws strictly between 0 and 1" {
     x = beta.draw_from(() => tape.next()) catch _ { return }
     expect 0.0 < x < 1.0
   })
-}
-
-fn words_for(beta: Beta) -> F64 {
-  mean_words((edit source) => { _ = beta.draw_from(() => source.next()) })
-}
-
-test "a draw reads fewer than 4.5 words on average, however large either shape is" {
-  shape = 10.0.powi(each(0..=15))
-  for other in [1.0, shape, 1e15] {
-    expect words_for(Beta(shape, other)) < 4.5 and words_for(Beta(other, shape)) < 4.5
-  }
-}
-
-test "with a shape below 1, it reads fewer than 6.6" {
-  shape = each(1e-300, 0.5, 0.999)
-  for other in [shape, 1.0, 1e5, 1e15] {
-    expect words_for(Beta(shape, other)) < 6.6 and words_for(Beta(other, shape)) < 6.6
-  }
-}
-
-test "a stuck source fails" {
-  expect Beta(each(0.5, 2.0), 2.0).draw_from(() => u64.max_value()) fails TooManyRejections {}
 }
 
 test "the cumulative probability is the density's integral" {

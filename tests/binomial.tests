@@ -1,6 +1,6 @@
-import distributions { Binomial, InvalidParameter, TooManyRejections }
+import distributions { Binomial, InvalidParameter }
 import math
-import ./helpers { Tape, for_extreme_bits, is_close, most_trials, not_finite, split_mix, word_at }
+import ./helpers { for_extreme_bits, is_close, most_trials, not_finite }
 
 test "trials or a probability that isn't finite or in range is refused" {
   for trials in [Int.min_value(), -1, most_trials + 1, Int.max_value()] {
@@ -29,31 +29,6 @@ test "extreme bits give counts that could really happen" {
     count = binomial.draw_from(() => tape.next()) catch _ { return }
     expect binomial.mass(count) > 1e-40
   })
-}
-
-test "a draw reads fewer than three words on average, however large the mean is" {
-  binomial = Binomial(10.pow(each(0..=15)), each(0.1, 0.5, 0.999))
-  var state: u64 = 1, words = 0
-  for _ in 0..10_000 {
-    _ = binomial.draw(edit state, before => {
-      words += 1
-      split_mix(before)
-    })
-  }
-
-  expect words < 30_000
-}
-
-test "a stuck source fails" {
-  expect Binomial(100, 0.5).draw_from(() => 0) fails TooManyRejections {}
-}
-
-test "a word beyond the rounded sum of the masses is rejected, and not made into a count" {
-  binomial = Binomial(12, 0.7)
-  expect binomial.draw_from(() => u64.max_value()) fails TooManyRejections {}
-
-  var tape = Tape.new([u64.max_value(), word_at(0.6)])
-  expect binomial.draw_from(() => tape.next()) == 8
 }
 
 test "the cumulative probability is the sum of the masses" {

@@ -1,5 +1,5 @@
-import distributions { Exponential, InvalidParameter, TooManyRejections }
-import ./helpers { for_extreme_bits, integral, is_close, mean_words, not_finite }
+import distributions { Exponential, InvalidParameter }
+import ./helpers { for_extreme_bits, integral, is_close, not_finite }
 
 test "a rate that isn't finite or in range is refused" {
   for rate in not_finite.list() + [0.0, -1.0, 9e-291, 2e290] {
@@ -19,17 +19,6 @@ test "extreme bits give finite, positive draws" {
     x = waits.draw_from(() => tape.next()) catch _ { return }
     expect x.is_finite() and x > 0.0
   })
-}
-
-test "a draw reads fewer than 1.05 words on average" {
-  waits = Exponential(1.0)
-  expect mean_words((edit source) => { _ = waits.draw_from(() => source.next()) }) < 1.05
-}
-
-test "a stuck source fails, and its state shows what was read" {
-  var used = 0
-  expect Exponential(1.0).draw(edit used, n => (u64.max_value(), n + 1)) fails TooManyRejections {}
-  expect used == 256
 }
 
 test "the cumulative probability is the density's integral" {

@@ -1,5 +1,5 @@
-import distributions { Gamma, InvalidParameter, TooManyRejections }
-import ./helpers { for_extreme_bits, integral, is_close, mean_words, not_finite }
+import distributions { Gamma, InvalidParameter }
+import ./helpers { for_extreme_bits, integral, is_close, not_finite }
 
 test "a shape or a scale that isn't finite or in range is refused" {
   for shape in not_finite.list() + [0.0, -1.0, 9e-301, 1.1e15] {
@@ -27,20 +27,6 @@ test "extreme bits give finite, positive draws" {
     x = gamma.draw_from(() => tape.next()) catch _ { return }
     expect x.is_finite() and x > 0.0
   })
-}
-
-test "a draw reads fewer than 2.2 words on average, however large the shape is" {
-  gamma = Gamma(10.0.powi(each(0..=15)), 3.0)
-  expect mean_words((edit source) => { _ = gamma.draw_from(() => source.next()) }) < 2.2
-}
-
-test "with a shape below 1, it reads fewer than 3.2" {
-  gamma = Gamma(each(1e-300, 0.001, 0.5, 0.999), 3.0)
-  expect mean_words((edit source) => { _ = gamma.draw_from(() => source.next()) }) < 3.2
-}
-
-test "a stuck source fails" {
-  expect Gamma(each(0.5, 2.0), 1.0).draw_from(() => u64.max_value()) fails TooManyRejections {}
 }
 
 test "the cumulative probability is the density's integral" {

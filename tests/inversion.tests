@@ -1,7 +1,7 @@
 // With a small mean, each count owns a share of the words that is as wide as its mass. A sample
 // can't show that for a rare count, so these tests try both ends of every share.
-import distributions { Binomial, Poisson }
-import ./helpers { word_at }
+import distributions { Binomial, Poisson, TooManyRejections }
+import ./helpers { Tape, word_at }
 
 // The most that rounding may move the end of a share.
 const margin = 4e-15
@@ -40,4 +40,20 @@ test "if success is likelier, every count of failures has its exact share" {
     count => failures.cumulative(count),
     word => trials - successes.draw_from(() => word),
   )
+}
+
+test "a word beyond the rounded sum of a Poisson's masses is rejected, and not made into a count" {
+  poisson = Poisson(5.5)
+  expect poisson.draw_from(() => u64.max_value()) fails TooManyRejections {}
+
+  var tape = Tape.new([u64.max_value(), word_at(0.5)])
+  expect poisson.draw_from(() => tape.next()) == 5
+}
+
+test "a word beyond the rounded sum of a binomial's masses is rejected, and not made into a count" {
+  binomial = Binomial(12, 0.7)
+  expect binomial.draw_from(() => u64.max_value()) fails TooManyRejections {}
+
+  var tape = Tape.new([u64.max_value(), word_at(0.6)])
+  expect binomial.draw_from(() => tape.next()) == 8
 }

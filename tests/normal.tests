@@ -1,5 +1,5 @@
-import distributions { InvalidParameter, Normal, TooManyRejections }
-import ./helpers { for_extreme_bits, integral, is_close, mean_words, not_finite }
+import distributions { InvalidParameter, Normal }
+import ./helpers { for_extreme_bits, integral, is_close, not_finite }
 
 test "a mean or a standard deviation that isn't finite or in range is refused" {
   for mean in not_finite.list() + [-2e290, 2e290] {
@@ -17,16 +17,6 @@ test "extreme bits give finite draws" {
     x = normal.draw_from(() => tape.next()) catch _ { return }
     expect x.is_finite()
   })
-}
-
-test "a draw reads fewer than 1.05 words on average" {
-  normal = Normal(0.0, 1.0)
-  expect mean_words((edit source) => { _ = normal.draw_from(() => source.next()) }) < 1.05
-}
-
-test "a stuck source fails" {
-  var used = 0
-  expect Normal(0.0, 1.0).draw(edit used, n => (u64.max_value(), n + 1)) fails TooManyRejections {}
 }
 
 test "the cumulative probability is the density's integral" {

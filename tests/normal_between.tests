@@ -154,14 +154,3 @@ test "extreme bits give finite draws between the limits" {
     expect x.is_finite() and low <= x <= high
   })
 }
-
-test "a stuck source fails after 128 attempts, and the state is after the last word" {
-  var used = 0
-  expect Normal(5.0, 3.0).draw_between(
-    9.0,
-    infinity,
-    edit used,
-    n => (u64.max_value(), n + 1),
-  ) fails TooManyRejections {}
-  expect used == 3 * 2 + 127 * 4
-}

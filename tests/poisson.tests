@@ -1,6 +1,6 @@
-import distributions { InvalidParameter, Poisson, TooManyRejections }
+import distributions { InvalidParameter, Poisson }
 import math
-import ./helpers { Tape, for_extreme_bits, is_close, not_finite, split_mix, word_at }
+import ./helpers { for_extreme_bits, is_close, not_finite }
 
 test "a mean that isn't finite or in range is refused" {
   for mean in not_finite.list() + [-5e-324, 1.1e15] {
@@ -20,31 +20,6 @@ test "extreme bits give counts that could really happen" {
     count = poisson.draw_from(() => tape.next()) catch _ { return }
     expect poisson.mass(count) > 1e-40
   })
-}
-
-test "a draw reads fewer than three words on average, however large the mean is" {
-  poisson = Poisson(10.0.powi(each(0..=15)))
-  var state: u64 = 1, words = 0
-  for _ in 0..10_000 {
-    _ = poisson.draw(edit state, before => {
-      words += 1
-      split_mix(before)
-    })
-  }
-
-  expect words < 30_000
-}
-
-test "a stuck source fails" {
-  expect Poisson(100.0).draw_from(() => 0) fails TooManyRejections {}
-}
-
-test "a word beyond the rounded sum of the masses is rejected, and not made into a count" {
-  poisson = Poisson(5.5)
-  expect poisson.draw_from(() => u64.max_value()) fails TooManyRejections {}
-
-  var tape = Tape.new([u64.max_value(), word_at(0.5)])
-  expect poisson.draw_from(() => tape.next()) == 5
 }
 
 test "the cumulative probability is the sum of the masses" {

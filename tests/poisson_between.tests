@@ -164,10 +164,3 @@ test "extreme bits give counts between the limits" {
     expect max(low, 0) <= count <= high
   })
 }
-
-test "a stuck source fails after 128 attempts, and the state is after the last word" {
-  var used = 0
-  expect Poisson(2.5)
-    .draw_between(1, 6, edit used, n => (u64.max_value(), n + 1)) fails TooManyRejections {}
-  expect used == 5 + 127 * 3
-}

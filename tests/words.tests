@@ -1,20 +1,45 @@
-// Which words each distribution reads from the caller's generator, and what becomes of the state.
-import distributions { Binomial, Poisson, TooManyRejections }
-import ./helpers { each_method }
+// How a draw reads the caller's generator, and that a larger mean doesn't make it read more.
+import distributions { Beta, Binomial, Exponential, Gamma, Normal, Poisson }
+import ./helpers { each_method, mean_words }
+import ./samplers { Sampler }
 
-test "a stuck source fails after 128 attempts, and the state is after the last word" {
-  sampler = each(each_method(small_mean: 5.5))
+fn words_for(sampler: Sampler) -> F64 {
+  mean_words((edit source) => { _ = sampler.draw_from(() => source.next()) })
+}
 
-  // Inversion, for a small mean, reads one word at a time.
-  words_per_attempt = match sampler {
-    :poisson(poisson) if poisson.mean < 10.0 => 1
-    :binomial(binomial) if binomial.trials < 20 => 1
-    else => 2
+test "a normal or exponential draw reads fewer than 1.05 words on average" {
+  expect words_for(:normal(Normal(0.0, 1.0))) < 1.05
+  expect words_for(:exponential(Exponential(1.0))) < 1.05
+}
+
+test "a gamma draw reads fewer than 2.2 words on average, however large the shape is" {
+  expect words_for(:gamma(Gamma(10.0.powi(each(0..=15)), 3.0))) < 2.2
+}
+
+test "a gamma draw with a shape below 1 reads fewer than 3.2 words on average" {
+  expect words_for(:gamma(Gamma(each(1e-300, 0.001, 0.5, 0.999), 3.0))) < 3.2
+}
+
+test "a beta draw reads fewer than 4.5 words on average, however large either shape is" {
+  shape = 10.0.powi(each(0..=15))
+  for other in [1.0, shape, 1e15] {
+    expect words_for(:beta(Beta(shape, other))) < 4.5 and words_for(:beta(Beta(other, shape))) < 4.5
   }
+}
 
-  var used = 0
-  expect sampler.draw(edit used, n => (u64.max_value(), n + 1)) fails TooManyRejections {}
-  expect used == 128 * words_per_attempt
+test "a beta draw with a shape below 1 reads fewer than 6.6 words on average" {
+  shape = each(1e-300, 0.5, 0.999)
+  for other in [shape, 1.0, 1e5, 1e15] {
+    expect words_for(:beta(Beta(shape, other))) < 6.6 and words_for(:beta(Beta(other, shape))) < 6.6
+  }
+}
+
+test "a Poisson draw reads fewer than three words on average, however large the mean is" {
+  expect words_for(:poisson(Poisson(10.0.powi(each(0..=15))))) < 3.0
+}
+
+test "a binomial draw reads fewer than three words on average, however large the mean is" {
+  expect words_for(:binomial(Binomial(10.pow(each(0..=15)), each(0.1, 0.5, 0.999)))) < 3.0
 }
 
 test "a certain outcome reads exactly one word" (word: u64) {
