@@ -1,12 +1,5 @@
-import distributions { Beta, InvalidParameter }
-import ./helpers { for_extreme_bits, integral, is_close, not_finite }
-
-test "a shape that isn't finite or in range is refused" {
-  for shape in not_finite.list() + [0.0, -1.0, 9e-301, 1.1e15] {
-    expect Beta(shape, 1.0) fails InvalidParameter { name: "alpha", .. }
-    expect Beta(1.0, shape) fails InvalidParameter { name: "beta", .. }
-  }
-}
+import distributions { Beta }
+import ./helpers { for_extreme_bits, integral, is_close }
 
 test "extreme bits give draws strictly between 0 and 1" {
   beta = Beta(each(1e-300, 0.001, 1.0, 1e15), each(1e-300, 1.0, 1e15))

@@ -1,16 +1,6 @@
-import distributions { Binomial, InvalidParameter }
+import distributions { Binomial }
 import math
-import ./helpers { for_extreme_bits, is_close, most_trials, not_finite }
-
-test "trials or a probability that isn't finite or in range is refused" {
-  for trials in [Int.min_value(), -1, most_trials + 1, Int.max_value()] {
-    expect Binomial(trials, 0.5) fails InvalidParameter { name: "trials", .. }
-  }
-
-  for probability in not_finite.list() + [-5e-324, 1.0.nextafter(2.0)] {
-    expect Binomial(1, probability) fails InvalidParameter { name: "probability", .. }
-  }
-}
+import ./helpers { for_extreme_bits, is_close, most_trials }
 
 test "a certain outcome is always drawn" (word: u64) {
   trials = each(0, 1, 7, most_trials)

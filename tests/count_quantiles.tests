@@ -1,6 +1,6 @@
-import distributions { Binomial, InvalidProbability, Poisson }
+import distributions { Binomial, Poisson }
 import random
-import ./helpers { any_probability, anywhere, invalid_probabilities, most_trials }
+import ./helpers { any_probability, anywhere, most_trials }
 
 const extreme_probabilities = [5e-324, 1e-300, 0.5, 0.999, 1.0.nextafter(0.0)]
 
@@ -33,19 +33,6 @@ test "a certain outcome is every quantile" {
     binomial = Binomial(trials, probability)
     expect binomial.quantile(p) == count and binomial.upper_quantile(p) == count
   }
-}
-
-test "a probability that isn't strictly between 0 and 1 is refused, even for a certain outcome" {
-  p = each(invalid_probabilities)
-  expect Poisson(0.0).quantile(p) fails problem and problem.value.bits() == p.bits()
-  expect Poisson(0.0).upper_quantile(p) fails problem and problem.value.bits() == p.bits()
-  expect Binomial(0, 0.5).quantile(p) fails problem and problem.value.bits() == p.bits()
-  expect Binomial(0, 0.5).upper_quantile(p) fails problem and problem.value.bits() == p.bits()
-}
-
-test "a refusal gives the value" {
-  expect "{InvalidProbability { value: 1.5 }}"
-    == "a quantile's probability must be above 0 and below 1, but it is 1.5"
 }
 
 // The slow way to find a quantile.

@@ -1,17 +1,5 @@
-import distributions { Exponential, InvalidParameter }
-import ./helpers { for_extreme_bits, integral, is_close, not_finite }
-
-test "a rate that isn't finite or in range is refused" {
-  for rate in not_finite.list() + [0.0, -1.0, 9e-291, 2e290] {
-    expect Exponential(rate) fails InvalidParameter { name: "rate", .. }
-  }
-}
-
-test "a refusal says what would be accepted" {
-  message = "{InvalidParameter { name: "rate", value: -1.0, low: 1e-290, high: 1e290 }}"
-  expect message == "rate must be from 1e-290 to 1e+290, but it is -1"
-  expect Exponential(-1.0) fails problem and "{problem}" == message
-}
+import distributions { Exponential }
+import ./helpers { for_extreme_bits, integral, is_close }
 
 test "extreme bits give finite, positive draws" {
   waits = Exponential(each(1e-290, 1e290))

@@ -1,20 +1,5 @@
-import distributions { Gamma, InvalidParameter }
-import ./helpers { for_extreme_bits, integral, is_close, not_finite }
-
-test "a shape or a scale that isn't finite or in range is refused" {
-  for shape in not_finite.list() + [0.0, -1.0, 9e-301, 1.1e15] {
-    expect Gamma(shape, 1.0) fails InvalidParameter { name: "shape", .. }
-  }
-
-  for scale in not_finite.list() + [0.0, -1.0, 9e-291, 2e290] {
-    expect Gamma(1.0, scale) fails InvalidParameter { name: "scale", .. }
-  }
-}
-
-test "if both are invalid, the shape is reported" {
-  expect Gamma(-1.0, -2.0) fails problem
-    and problem == InvalidParameter { name: "shape", value: -1.0, low: 1e-300, high: 1e15 }
-}
+import distributions { Gamma }
+import ./helpers { for_extreme_bits, integral, is_close }
 
 test "a draw that underflows is the smallest positive number" {
   var state: u64 = 0

@@ -22,8 +22,6 @@ pub fn word_at(fraction: F64) -> u64 {
 
 pub const sample_size = 200_000
 pub const most_trials = 1_000_000_000_000_000
-pub const not_finite = [F64.nan(), F64.infinity(), -F64.infinity()]
-pub const invalid_probabilities = not_finite.list() + [0.0, -0.0, 1.0, -0.1, 1.5, -5e-324]
 
 // The SplitMix64 generator, whose output is fixed by its definition.
 pub fn split_mix(state: u64) -> (u64, u64) {

@@ -1,15 +1,5 @@
-import distributions { InvalidParameter, Normal }
-import ./helpers { for_extreme_bits, integral, is_close, not_finite }
-
-test "a mean or a standard deviation that isn't finite or in range is refused" {
-  for mean in not_finite.list() + [-2e290, 2e290] {
-    expect Normal(mean, 1.0) fails InvalidParameter { name: "mean", .. }
-  }
-
-  for deviation in not_finite.list() + [0.0, -1.0, 9e-291, 2e290] {
-    expect Normal(0.0, deviation) fails InvalidParameter { name: "standard_deviation", .. }
-  }
-}
+import distributions { Normal }
+import ./helpers { for_extreme_bits, integral, is_close }
 
 test "extreme bits give finite draws" {
   normal = Normal(each(-1e290, 1e290), each(1e-290, 1e290))

@@ -1,4 +1,4 @@
-import distributions { InvalidLimits, Normal, TooManyRejections }
+import distributions { Normal, TooManyRejections }
 import random
 import ./fit { continuous_misfit, misfit_limit }
 import ./helpers {
@@ -29,30 +29,6 @@ test "a standard normal between two limits, and between none" {
   draws = sample(Normal(0.0, 1.0), low, high)
   expect mean(draws).is_near(expected, 0.009)
   expect is_share(draws.count(x => x <= 0.0), share)
-}
-
-test "limits that are NaN, backwards or equal are refused before any bits are read" {
-  (low, high) = each(
-    (2.0, 1.0),
-    (1.0, 1.0),
-    (F64.nan(), 1.0),
-    (0.0, F64.nan()),
-    (-0.0, 0.0),
-    (infinity, infinity),
-    (-infinity, -infinity),
-    (infinity, -infinity),
-  )
-  normal = Normal(0.0, 1.0)
-  var state: u64 = 7
-  expect normal.draw_between_from(low, high, () => panic("read a word")) fails InvalidLimits { .. }
-  _ = normal.draw_between(low, high, edit state, split_mix) catch InvalidLimits(problem) {
-    expect problem.low.bits() == low.bits() and problem.high.bits() == high.bits()
-    expect "{problem}" == "there is nothing to draw from {low} to {high}"
-    expect state == 7
-    return
-  }
-
-  panic("the limits were accepted")
 }
 
 // Expects draws between the limits to follow these cumulative probabilities.

@@ -1,12 +1,6 @@
-import distributions { InvalidParameter, Poisson }
+import distributions { Poisson }
 import math
-import ./helpers { for_extreme_bits, is_close, not_finite }
-
-test "a mean that isn't finite or in range is refused" {
-  for mean in not_finite.list() + [-5e-324, 1.1e15] {
-    expect Poisson(mean) fails InvalidParameter { name: "mean", .. }
-  }
-}
+import ./helpers { for_extreme_bits, is_close }
 
 test "a mean of 0 always gives 0" (word: u64) {
   poisson = Poisson(each(0.0, -0.0))

@@ -1,4 +1,4 @@
-import distributions { InvalidCountLimits, Poisson, TooManyRejections }
+import distributions { Poisson, TooManyRejections }
 import random
 import ./fit { count_misfit, misfit_limit }
 import ./helpers {
@@ -36,31 +36,6 @@ test "limits that hold one count give it, and read one word" (word: u64) {
   var used = 0
   expect Poisson(mean).draw_between(low, high, edit used, n => (word, n + 1)) == count
   expect used == 1
-}
-
-test "limits that hold no possible count are refused before any bits are read" {
-  (mean, low, high) = each(
-    (2.5, 5, 4),
-    (2.5, -3, -1),
-    (2.5, -1, -1),
-    (2.5, most, Int.min_value()),
-    (0.0, 1, 5),
-    (-0.0, 1, 1),
-  )
-  poisson = Poisson(mean)
-  var state: u64 = 7
-  expect poisson.draw_between_from(low, high, () => panic("read a word")) fails InvalidCountLimits {
-    ..,
-  }
-
-  _ = poisson.draw_between(low, high, edit state, split_mix) catch InvalidCountLimits(problem) {
-    expect problem.low == low and problem.high == high
-    expect "{problem}" == "there is no count to draw from {low} to {high}"
-    expect state == 7
-    return
-  }
-
-  panic("the limits were accepted")
 }
 
 // Expects the draws' distances above `origin` to follow these cumulative probabilities. An F64

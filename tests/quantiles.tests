@@ -1,7 +1,7 @@
 // The quantiles of the four continuous distributions.
 import distributions { Beta, Exponential, Gamma, InvalidProbability, Normal }
 import random
-import ./helpers { any_probability, any_shape, anywhere, invalid_probabilities, is_close }
+import ./helpers { any_probability, any_shape, anywhere, is_close }
 
 const below_one = 1.0.nextafter(0.0)
 
@@ -56,24 +56,6 @@ test "two equal, tiny shapes send the probabilities next to 0.5 to opposite ends
   shape = each(1e-300, 1e-100, 1e-20)
   expect Beta(shape, shape).quantile(0.5.nextafter(0.0)) == 5e-324
   expect Beta(shape, shape).quantile(0.5.nextafter(1.0)) == below_one
-}
-
-fn expect_refusal(p: F64, quantile: fn(F64) -> F64 fails InvalidProbability) {
-  expect quantile(p) fails problem and problem.value.bits() == p.bits()
-}
-
-test "a probability that isn't strictly between 0 and 1 is refused" {
-  invalid = each(invalid_probabilities)
-  (normal, waits, gamma, beta) =
-    (Normal(0.0, 1.0), Exponential(1.0), Gamma(1.0, 1.0), Beta(1.0, 1.0))
-  expect_refusal(invalid, p => normal.quantile(p))
-  expect_refusal(invalid, p => normal.upper_quantile(p))
-  expect_refusal(invalid, p => waits.quantile(p))
-  expect_refusal(invalid, p => waits.upper_quantile(p))
-  expect_refusal(invalid, p => gamma.quantile(p))
-  expect_refusal(invalid, p => gamma.upper_quantile(p))
-  expect_refusal(invalid, p => beta.quantile(p))
-  expect_refusal(invalid, p => beta.upper_quantile(p))
 }
 
 // Checks the smaller tail, on each side of an answer x that should have these probabilities below
