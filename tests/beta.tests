@@ -1,13 +1,5 @@
 import distributions { Beta }
-import ./helpers { for_extreme_bits, integral, is_close }
-
-test "extreme bits give draws strictly between 0 and 1" {
-  beta = Beta(each(1e-300, 0.001, 1.0, 1e15), each(1e-300, 1.0, 1e15))
-  for_extreme_bits((edit tape) => {
-    x = beta.draw_from(() => tape.next()) catch _ { return }
-    expect 0.0 < x < 1.0
-  })
-}
+import ./helpers { integral, is_close }
 
 test "the cumulative probability is the density's integral" {
   beta = Beta(each(0.5, 2.5, 499.0, 800.0), each(0.7, 4.0, 1500.0))

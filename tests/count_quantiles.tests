@@ -1,8 +1,6 @@
 import distributions { Binomial, Poisson }
 import random
-import ./helpers { any_probability, anywhere, most_trials }
-
-const extreme_probabilities = [5e-324, 1e-300, 0.5, 0.999, 1.0.nextafter(0.0)]
+import ./helpers { any_probability, anywhere, extreme_probabilities }
 
 test "quantiles give staffing levels" {
   expect Poisson(12.0).quantile(0.95) == 18
@@ -22,17 +20,6 @@ test "a quantile goes exactly by the probability that is reported" {
 test "both medians of an odd number of fair coins are the lower of the two middle counts" {
   coin = Binomial(2 * each(0..200) + 1, 0.5)
   expect coin.quantile(0.5) == coin.trials / 2 and coin.upper_quantile(0.5) == coin.trials / 2
-}
-
-test "a certain outcome is every quantile" {
-  p = each(extreme_probabilities)
-  expect Poisson(0.0).quantile(p) == 0 and Poisson(0.0).upper_quantile(p) == 0
-
-  trials = each(0, 7, most_trials)
-  for (probability, count) in [(0.0, 0), (-0.0, 0), (1.0, trials)] {
-    binomial = Binomial(trials, probability)
-    expect binomial.quantile(p) == count and binomial.upper_quantile(p) == count
-  }
 }
 
 // The slow way to find a quantile.

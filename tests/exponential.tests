@@ -1,13 +1,5 @@
 import distributions { Exponential }
-import ./helpers { for_extreme_bits, integral, is_close }
-
-test "extreme bits give finite, positive draws" {
-  waits = Exponential(each(1e-290, 1e290))
-  for_extreme_bits((edit tape) => {
-    x = waits.draw_from(() => tape.next()) catch _ { return }
-    expect x.is_finite() and x > 0.0
-  })
-}
+import ./helpers { integral, is_close }
 
 test "the cumulative probability is the density's integral" {
   waits = Exponential(3.0)

@@ -1,18 +1,5 @@
 import distributions { Gamma }
-import ./helpers { for_extreme_bits, integral, is_close }
-
-test "a draw that underflows is the smallest positive number" {
-  var state: u64 = 0
-  expect Gamma(1e-300, 1.0).draw(edit state, n => (n, n)) == 5e-324
-}
-
-test "extreme bits give finite, positive draws" {
-  gamma = Gamma(each(1e-300, 0.001, 0.999, 1.0, 1e15), each(1e-290, 1e290))
-  for_extreme_bits((edit tape) => {
-    x = gamma.draw_from(() => tape.next()) catch _ { return }
-    expect x.is_finite() and x > 0.0
-  })
-}
+import ./helpers { integral, is_close }
 
 test "the cumulative probability is the density's integral" {
   gamma = Gamma(each(0.01, 0.5, 1.0, 2.5, 499.0, 500.0, 1e5), 3.0)

@@ -22,6 +22,7 @@ pub fn word_at(fraction: F64) -> u64 {
 
 pub const sample_size = 200_000
 pub const most_trials = 1_000_000_000_000_000
+pub const extreme_probabilities = [5e-324, 1e-300, 0.5, 0.999, 1.0.nextafter(0.0)]
 
 // The SplitMix64 generator, whose output is fixed by its definition.
 pub fn split_mix(state: u64) -> (u64, u64) {
@@ -66,23 +67,6 @@ pub fn each_method(small_mean: F64) -> List<Sampler> {
     :binomial(Binomial(12, 0.7)),
     :binomial(Binomial(1000, 0.3)),
   ]
-}
-
-// Calls `use` with every sequence of four words from a set that reaches the ends of the uniform
-// numbers and of the ziggurats, with either sign.
-pub fn for_extreme_bits(use: fn(edit Tape)) {
-  top = u64.max_value() ^ 0xfff
-  words: List<u64> = [0, 0x1ff, word_at(0.5), word_at(0.27) | 0x101, top, top | 0x100, top | 0xff]
-  for a in words {
-    for b in words {
-      for c in words {
-        for d in words {
-          var tape = Tape.new([a, b, c, d])
-          use(edit tape)
-        }
-      }
-    }
-  }
 }
 
 // A number whose exponent is uniform, either over its whole range or over the ordinary part of it.

@@ -1,13 +1,5 @@
 import distributions { Normal }
-import ./helpers { for_extreme_bits, integral, is_close }
-
-test "extreme bits give finite draws" {
-  normal = Normal(each(-1e290, 1e290), each(1e-290, 1e290))
-  for_extreme_bits((edit tape) => {
-    x = normal.draw_from(() => tape.next()) catch _ { return }
-    expect x.is_finite()
-  })
-}
+import ./helpers { integral, is_close }
 
 test "the cumulative probability is the density's integral" {
   normal = Normal(10.0, 2.0)

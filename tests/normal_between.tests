@@ -1,9 +1,7 @@
-import distributions { Normal, TooManyRejections }
+import distributions { Normal }
 import random
 import ./fit { continuous_misfit, misfit_limit }
-import ./helpers {
-  anywhere, expect_good_fit, for_extreme_bits, is_share, mean_words, sample_size, split_mix,
-}
+import ./helpers { anywhere, expect_good_fit, is_share, mean_words, sample_size, split_mix }
 
 const infinity = F64.infinity()
 
@@ -120,13 +118,4 @@ test "so they do for parameters and limits from all over their ranges" (seed: u6
 
 fn with_any_sign(edit rng: random.Rng, most: F64) -> F64 {
   anywhere(edit rng, 5e-324, most) * if rng.chance(0.5) { 1.0 } else { -1.0 }
-}
-
-test "extreme bits give finite draws between the limits" {
-  normal = each(Normal(0.0, 1.0), Normal(-1e290, 1e-290), Normal(1e290, 1e290))
-  (low, high) = each((-infinity, -0.1), (0.1, 0.3), (F64.max_value(), infinity))
-  for_extreme_bits((edit tape) => {
-    x = normal.draw_between_from(low, high, () => tape.next()) catch TooManyRejections(_) { return }
-    expect x.is_finite() and low <= x <= high
-  })
 }

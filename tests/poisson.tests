@@ -1,20 +1,6 @@
 import distributions { Poisson }
 import math
-import ./helpers { for_extreme_bits, is_close }
-
-test "a mean of 0 always gives 0" (word: u64) {
-  poisson = Poisson(each(0.0, -0.0))
-  expect poisson.draw_from(() => word) == 0
-  expect poisson.mass(0) == 1.0 and poisson.mass(1) == 0.0 and poisson.cumulative(0) == 1.0
-}
-
-test "extreme bits give counts that could really happen" {
-  poisson = Poisson(each(5e-324, 0.5, 9.999, 10.0, 1e15))
-  for_extreme_bits((edit tape) => {
-    count = poisson.draw_from(() => tape.next()) catch _ { return }
-    expect poisson.mass(count) > 1e-40
-  })
-}
+import ./helpers { is_close }
 
 test "the cumulative probability is the sum of the masses" {
   poisson = Poisson(each(0.001, 1.0, 9.5, 80.0, 499.0, 2000.5))

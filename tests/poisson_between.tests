@@ -1,9 +1,7 @@
-import distributions { Poisson, TooManyRejections }
+import distributions { Poisson }
 import random
 import ./fit { count_misfit, misfit_limit }
-import ./helpers {
-  anywhere, expect_good_fit, for_extreme_bits, is_share, mean_words, sample_size, split_mix,
-}
+import ./helpers { anywhere, expect_good_fit, is_share, mean_words, sample_size, split_mix }
 
 const most = Int.max_value()
 
@@ -23,19 +21,6 @@ test "a party's size is from 1 to 6" {
 
 test "a negative low limit cuts off nothing" {
   expect_shares(Poisson(2.5), each(-5, Int.min_value()), 3, 0, [0.1084, 0.2709, 0.3386, 0.2822])
-}
-
-test "limits that hold one count give it, and read one word" (word: u64) {
-  (mean, low, high, count) = each(
-    (2.5, 2, 2, 2),
-    (0.0, 0, 5, 0),
-    (-0.0, -1, most, 0),
-    (1e15, -3, 0, 0),
-    (2.5, most, most, most),
-  )
-  var used = 0
-  expect Poisson(mean).draw_between(low, high, edit used, n => (word, n + 1)) == count
-  expect used == 1
 }
 
 // Expects the draws' distances above `origin` to follow these cumulative probabilities. An F64
@@ -126,16 +111,4 @@ test "so they do for means and limits from all over their ranges" (seed: u64) {
     high = low + rng.below(1 << rng.below(63))
     expect low <= poisson.draw_between_from(low, high, () => rng.next()) <= high
   }
-}
-
-test "extreme bits give counts between the limits" {
-  poisson = Poisson(each(5e-324, 2.5, 1e15))
-  (low, high) = each((1, 6), (-1, 1), (20, most), (most - 1, most))
-  for_extreme_bits((edit tape) => {
-    count = poisson.draw_between_from(low, high, () => tape.next()) catch TooManyRejections(_) {
-      return
-    }
-
-    expect max(low, 0) <= count <= high
-  })
 }

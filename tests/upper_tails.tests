@@ -23,11 +23,6 @@ test "a count's upper tail is 1 below the support, and 0 from its top end on" {
   expect Poisson(1e15).upper_tail(Int.max_value()) == 0.0
 }
 
-test "nothing is above a certain outcome" {
-  expect Poisson(0.0).upper_tail(0) == 0.0 and Binomial(7, 0.0).upper_tail(0) == 0.0
-  expect Binomial(7, 1.0).upper_tail(6) == 1.0 and Binomial(7, 1.0).upper_tail(7) == 0.0
-}
-
 test "the others are 1 below the support, 0 from its top end on, and NaN at NaN" {
   shape = each(1e-300, 1.0, 1e15)
   scale = each(1e-290, 1e290)

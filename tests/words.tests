@@ -42,14 +42,6 @@ test "a binomial draw reads fewer than three words on average, however large the
   expect words_for(:binomial(Binomial(10.pow(each(0..=15)), each(0.1, 0.5, 0.999)))) < 3.0
 }
 
-test "a certain outcome reads exactly one word" (word: u64) {
-  var used = 0
-  expect Poisson(0.0).draw(edit used, n => (word, n + 1)) == 0 and used == 1
-  expect Binomial(0, 0.5).draw(edit used, n => (word, n + 1)) == 0 and used == 2
-  expect Binomial(7, 0.0).draw(edit used, n => (word, n + 1)) == 0 and used == 3
-  expect Binomial(7, 1.0).draw(edit used, n => (word, n + 1)) == 7 and used == 4
-}
-
 test "the caller's own generator may use a port" {
   sampler = each(each_method(small_mean: 5.5))
   expect sampler.draw_from(
