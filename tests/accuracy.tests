@@ -1,5 +1,6 @@
 // Holds the package to the errors that README.md documents, against values from mpmath.
 import distributions { Beta, Binomial, Exponential, Gamma, Normal, Poisson }
+import ./helpers { is_close }
 
 const cases: [u8] = embed "reference/cases.txt"
 
@@ -102,4 +103,18 @@ fn Case.is_between_quantiles(self) -> Bool {
 
 test "quantiles are within the documented error" {
   expect all_cases().filter(case => not case.is_between_quantiles()) == []
+}
+
+test "an upper tail keeps its digits where 1 minus the cumulative probability has none" {
+  expect is_close(Poisson(12.0).upper_tail(50), 5.6142173175667e-17, 1e-11)
+  expect is_close(Poisson(12.0).upper_tail(60), 1.0140253500529e-23, 1e-11)
+  expect is_close(Binomial(1000, 0.04).upper_tail(110), 1.7382103522584e-21, 1e-11)
+  expect is_close(Normal(0.0, 1.0).upper_tail(9.0), 1.1285884059538e-19, 1e-11)
+  expect is_close(Exponential(2.0).upper_tail(50.0), 3.7200759760208e-44, 1e-11)
+  expect is_close(Beta(1e-20, 1.0).upper_tail(0.1), 2.302585092994e-20, 1e-11)
+  expect is_close(Gamma(1e-20, 1.0).upper_tail(0.5), 5.5977359477616e-21, 1e-11)
+}
+
+test "a beta's tiny cumulative probability keeps its digits when the second shape is tiny" {
+  expect is_close(Beta(1.0, 1e-20).cumulative(0.9), 2.302585092994e-20, 1e-11)
 }
