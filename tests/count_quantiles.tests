@@ -1,6 +1,6 @@
 import distributions { Binomial, Poisson }
 import random
-import ./helpers { any_probability, anywhere, extreme_probabilities }
+import ./helpers { any_probability, any_trials, anywhere, extreme_probabilities }
 
 test "quantiles give staffing levels" {
   expect Poisson(12.0).quantile(0.95) == 18
@@ -52,7 +52,7 @@ test "with any parameters, it reaches the probability, and the counts before it 
   var rng = random.new(seed)
   for _ in 0..50 {
     poisson = Poisson(anywhere(edit rng, 1e-20, 1e15))
-    binomial = Binomial(rng.below(10.pow(rng.below(16)) + 1), any_probability(edit rng))
+    binomial = Binomial(any_trials(edit rng), any_probability(edit rng))
     for p in [any_probability(edit rng), anywhere(edit rng, 5e-324, 0.5), 5e-324, 1e-315] {
       expect_smallest(poisson.quantile(p), p, count => poisson.cumulative(count))
       expect_smallest(poisson.upper_quantile(p), -p, count => -poisson.upper_tail(count))

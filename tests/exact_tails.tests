@@ -1,6 +1,7 @@
 // The binomial tails that have no error at all, and so give a textbook's quantiles.
 import distributions { Binomial }
 import random
+import ./helpers { any_trials, most_trials }
 
 test "a few coins have the textbook's tails and quantiles" {
   two = Binomial(2, 0.5)
@@ -91,7 +92,7 @@ test "with fewer trials, so is a sample of the multiples for each b" (seed: u64)
 
 test "a probability of 0 or 1 has a b of 0, so it's exact for any number of trials" (seed: u64) {
   var rng = random.new(seed)
-  for trials in [54, 55, 1000, 1 + rng.below(10.pow(rng.below(16))), 10.pow(15)] {
+  for trials in [54, 55, 1000, any_trials(edit rng, least: 1), most_trials] {
     (no_chance, certain) = (Binomial(trials, 0.0), Binomial(trials, 1.0))
     for count in [0, trials / 2, rng.below(trials), trials - 1] {
       expect no_chance.cumulative(count) == 1.0 and no_chance.upper_tail(count) == 0.0

@@ -77,6 +77,11 @@ pub fn anywhere(edit rng: random.Rng, low: F64, high: F64) -> F64 {
 
 pub fn any_shape(edit rng: random.Rng) -> F64 { anywhere(edit rng, 1e-300, 1e15) }
 
+// A number of trials from `least` up, with any number of digits.
+pub fn any_trials(edit rng: random.Rng, least: Int = 0) -> Int {
+  least + rng.below(10.pow(rng.below(16)) + 1 - least)
+}
+
 // A probability that a quantile accepts, which is often very near 0 or 1.
 pub fn any_probability(edit rng: random.Rng) -> F64 {
   match rng.below(3) {

@@ -1,7 +1,7 @@
 // The same bits always give the same draw, however they're supplied and in every version.
 import distributions { Beta, Binomial, Exponential, Gamma, Normal, Poisson }
 import random
-import ./helpers { SplitMix, any_shape, anywhere, each_method, split_mix }
+import ./helpers { SplitMix, any_shape, any_trials, anywhere, each_method, split_mix }
 import ./samplers { Sampler }
 
 // Draws from each sampler in turn, and returns the draws and the state after them.
@@ -78,7 +78,7 @@ test "a seed's draws never change, for parameters from all over their ranges" {
   for _ in 0..20_000 {
     scale = anywhere(edit rng, 1e-290, 1e290)
     (first, second) = (any_shape(edit rng), any_shape(edit rng))
-    trials = rng.below(10.pow(rng.below(16)) + 1)
+    trials = any_trials(edit rng)
     samplers: List<Sampler> = [
       :normal(Normal(first, scale)),
       :exponential(Exponential(scale)),
