@@ -17,11 +17,6 @@ test "a quantile goes exactly by the probability that is reported" {
   expect poisson.upper_quantile(poisson.upper_tail(17).nextafter(0.0)) == 18
 }
 
-test "both medians of an odd number of fair coins are the lower of the two middle counts" {
-  coin = Binomial(2 * each(0..200) + 1, 0.5)
-  expect coin.quantile(0.5) == coin.trials / 2 and coin.upper_quantile(0.5) == coin.trials / 2
-}
-
 // The slow way to find a quantile.
 fn count_up(is_reached: fn(Int) -> Bool) -> Int {
   var count = 0

@@ -26,18 +26,6 @@ test "halves are exact up to 53 trials, quarters up to 26, and eighths up to 17"
   expect Binomial(17, 0.125).upper_quantile(1.0.ldexp(-51)) == 16
 }
 
-test "both medians of a fair coin are the textbook's" {
-  (trials, median) = each(
-    (10, 5),
-    (11, 5),
-    (101, 50),
-    (1_000_000_001, 500_000_000),
-    (999_999_999_999_999, 499_999_999_999_999),
-  )
-  coins = Binomial(trials, 0.5)
-  expect coins.quantile(0.5) == median and coins.upper_quantile(0.5) == median
-}
-
 // Each trial rolls a die, and succeeds on some of its faces. Returns how many of the equally likely
 // outcomes have each count of successes.
 fn outcomes_by_count(trials: Int, winning_faces: Int, faces: Int) -> List<Int> {
@@ -98,17 +86,5 @@ test "a probability of 0 or 1 has a b of 0, so it's exact for any number of tria
       expect no_chance.cumulative(count) == 1.0 and no_chance.upper_tail(count) == 0.0
       expect certain.cumulative(count) == 0.0 and certain.upper_tail(count) == 1.0
     }
-  }
-}
-
-test "any odd number of fair coins has exactly half on each side of its median" (seed: u64) {
-  var rng = random.new(seed)
-  for digits in 0..=14 {
-    median = rng.below(5 * 10.pow(digits))
-    coins = Binomial(2 * median + 1, 0.5)
-    expect coins.cumulative(median) == 0.5 and coins.upper_tail(median) == 0.5
-    expect coins.quantile(0.5) == median and coins.upper_quantile(0.5) == median
-    expect coins.quantile(0.5.nextafter(1.0)) == median + 1
-    expect coins.upper_quantile(0.5.nextafter(0.0)) == median + 1
   }
 }

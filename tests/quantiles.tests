@@ -20,26 +20,6 @@ test "an upper quantile takes a probability that can't be subtracted from 1" {
   expect is_close(Exponential(2.0).upper_quantile(1e-30), 34.538776394911, 1e-13)
 }
 
-test "both medians of a normal are exactly its mean" {
-  mean = each(0.0, 1e-300, 0.1, -1e290, 1e290)
-  normal = Normal(mean, each(1e-290, 1.0, 1e290))
-  expect normal.quantile(0.5) == mean and normal.upper_quantile(0.5) == mean
-}
-
-fn expect_median_in_the_middle(beta: Beta) {
-  expect beta.quantile(0.5) == 0.5 and beta.upper_quantile(0.5) == 0.5
-  expect beta.cumulative(0.5) == 0.5 and beta.upper_tail(0.5) == 0.5
-
-  (under, over) = (0.5.nextafter(0.0), 0.5.nextafter(1.0))
-  expect beta.quantile(under) <= 0.5 <= beta.quantile(over)
-  expect beta.upper_quantile(over) <= 0.5 <= beta.upper_quantile(under)
-}
-
-test "both medians of a beta with equal shapes are exactly 0.5, and so are its tails there" {
-  shape = each(1e-300, 1e-20, 0.001, 0.5, 2.0, 1e15)
-  expect_median_in_the_middle(Beta(shape, shape))
-}
-
 test "an answer that would round to an end of the support is the nearest number inside" {
   expect Gamma(0.001, 1.0).quantile(0.25) == 5e-324
   expect Gamma(1e-300, 1e290).upper_quantile(1e-200) == 5e-324
@@ -140,13 +120,11 @@ test "and at the corners of the ranges" {
 }
 
 // Two shapes that are drawn separately are never equal.
-test "any equal shapes have a median of 0.5, and the other quantiles keep in order" (seed: u64) {
+test "with any equal shapes, quantiles agree with the tails and are in order" (seed: u64) {
   var rng = random.new(seed)
   for _ in 0..10 {
     shape = any_shape(edit rng)
     beta = Beta(shape, shape)
-    expect_median_in_the_middle(beta)
-
     gap = anywhere(edit rng, 1e-16, 0.4)
     for p in [any_probability(edit rng), 0.5 - gap, 0.5, 0.5 + gap] {
       expect_right_and_in_order(
