@@ -24,7 +24,7 @@ fn expect_same_tails(first: Tails, second: Tails) {
   expect is_close(first.below, second.below, 1e-12) and is_close(first.above, second.above, 1e-12)
 }
 
-test "the methods agree at the shape where one takes over from the other" {
+test "the methods agree at the shape where the integral for a large one takes over" {
   smaller = large_shape.nextafter(0.0)
   x = each(200.0, 470.0, 498.5, 499.5, 500.5, 501.5, 530.0, 900.0)
   expect_same_tails(gamma_tails(smaller, x, 1.0), gamma_tails(large_shape, x, 1.0))
@@ -34,7 +34,7 @@ test "the methods agree at the shape where one takes over from the other" {
   expect_same_tails(beta_tails(smaller, other, share), beta_tails(large_shape, other, share))
 }
 
-test "they also agree where the series for a small shape takes over" {
+test "the methods agree at the shape where the series for a small one takes over" {
   smaller = small_shape.nextafter(0.0)
   x = each(5e-324, 1e-20, 0.01, 0.3, 0.52, 0.99)
   expect_same_tails(gamma_tails(smaller, x, 0.5), gamma_tails(small_shape, x, 0.5))

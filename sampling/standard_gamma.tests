@@ -26,7 +26,7 @@ fn normal_words(sign: u64) -> List<List<u64>> {
   base + tail
 }
 
-test "a candidate is accepted exactly when its height is under that chance" {
+test "a gamma candidate is accepted exactly when its height is under its chance of acceptance" {
   gamma = StandardGamma(each(1e-300, 1.0, 2.5, 100.0, 1e15))
   for words in normal_words(0) + normal_words(0x100) {
     var normal_tape = Tape.new(words)

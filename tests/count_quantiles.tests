@@ -1,3 +1,4 @@
+// The quantiles of the Poisson and binomial distributions.
 import distributions { Binomial, Poisson }
 import random
 import ./helpers { any_probability, any_trials, anywhere, extreme_probabilities }
@@ -43,7 +44,7 @@ fn expect_smallest(found: Int, p: F64, rising: fn(Int) -> F64) {
   for count in found - 8..found + 8 { expect rising(count) <= rising(count + 1) }
 }
 
-test "with any parameters, it reaches the probability, and the counts before it don't" (seed: u64) {
+test "any count's quantile reaches the probability, and the counts before it don't" (seed: u64) {
   var rng = random.new(seed)
   for _ in 0..50 {
     poisson = Poisson(anywhere(edit rng, 1e-20, 1e15))

@@ -11,14 +11,14 @@ test "a few coins have the textbook's tails and quantiles" {
   expect Binomial(5, 0.5).upper_tail(4) == 0.03125 and Binomial(5, 0.5).upper_quantile(0.03125) == 4
 }
 
-test "so do chances in quarters" {
+test "a few trials with chances in quarters have the textbook's tails and quantiles" {
   three = Binomial(3, 0.25)
   expect three.cumulative(0) == 0.421875 and three.upper_tail(0) == 0.578125
   expect three.quantile(0.421875) == 0 and three.upper_quantile(0.578125) == 0
   expect Binomial(2, 0.75).quantile(0.0625) == 0
 }
 
-test "halves are exact up to 53 trials, quarters up to 26, and eighths up to 17" {
+test "a binomial's tails are exact for halves up to 53 trials, quarters to 26, and eighths to 17" {
   coins = Binomial(53, 0.5)
   expect coins.cumulative(0) == 1.0.ldexp(-53) and coins.upper_tail(52) == 1.0.ldexp(-53)
   expect coins.upper_quantile(1.0.ldexp(-53)) == 52
@@ -59,14 +59,14 @@ fn expect_exact(trials: Int, winning_faces: Int, faces: Int) {
   }
 }
 
-test "from 3 trials up, every multiple of 1 / 2^b is exact, if b * trials is at most 53" {
+test "from 3 trials up, tails are exact for every multiple of 1 / 2^b with b * trials at most 53" {
   for trials in 3..=53 {
     faces = 2.pow(53 / trials)
     for winning_faces in 0..=faces { expect_exact(trials, winning_faces, faces) }
   }
 }
 
-test "with fewer trials, so is a sample of the multiples for each b" (seed: u64) {
+test "below 3 trials, tails are exact for a sample of the multiples of each 1 / 2^b" (seed: u64) {
   var rng = random.new(seed)
   for trials in 0..=2 {
     for b in 0..=53 / max(trials, 1) {
@@ -78,7 +78,7 @@ test "with fewer trials, so is a sample of the multiples for each b" (seed: u64)
   }
 }
 
-test "a probability of 0 or 1 has a b of 0, so it's exact for any number of trials" (seed: u64) {
+test "a probability of 0 or 1 gives exact tails for any number of trials" (seed: u64) {
   var rng = random.new(seed)
   for trials in [54, 55, 1000, any_trials(edit rng, least: 1), most_trials] {
     (no_chance, certain) = (Binomial(trials, 0.0), Binomial(trials, 1.0))

@@ -57,13 +57,13 @@ test "generators that fall short give wrong draws, and no error" {
     == "0.00"
 }
 
-test "README.md's terms rule those generators out, and it names each" {
+test "README.md's terms rule out the generators that fall short, and it names each" {
   terms: List<Text> = ["independent of one another and of earlier words", "wrong with no warning"]
   names = Generator.all.map(generator => "{generator.name_in_readme}")
   expect (terms + names).filter(words => not readme.contains(words)) == []
 }
 
-test "README.md's table gives each the shift that is tested here" {
+test "README.md's table gives each generator the shift that is tested here" {
   generator = each(Generator.all)
   rows = readme.utf8_lossy()
     .lines()

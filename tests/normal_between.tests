@@ -1,3 +1,4 @@
+// With uniform bits, a normal draw between limits succeeds, and follows the distribution there.
 import distributions { Normal }
 import random
 import ./fit { continuous_misfit, misfit_limit }
@@ -22,7 +23,7 @@ test "a service time is never negative, and doesn't pile up at 0" {
   expect is_share(draws.count(x => x <= 1.0), 0.0456)
 }
 
-test "a standard normal between two limits, and between none" {
+test "a standard normal has the right mean and share between two limits, and between none" {
   (low, high, expected, share) = each((-1.0, 2.0, 0.2296, 0.417), (-infinity, infinity, 0.0, 0.5))
   draws = sample(Normal(0.0, 1.0), low, high)
   expect mean(draws).is_near(expected, 0.009)
@@ -37,7 +38,7 @@ fn expect_values_follow(normal: Normal, low: F64, high: F64, cumulative: fn(F64)
   expect continuous_misfit(draws, cumulative) < misfit_limit
 }
 
-test "draws follow the distribution between wide, narrow and distant limits, on either side" {
+test "normal draws follow the distribution between wide, narrow and distant limits, on either side" {
   (from, to) = each(
     (-1.01, 1.5),
     (-0.99, infinity),
@@ -58,7 +59,7 @@ test "draws follow the distribution between wide, narrow and distant limits, on 
 }
 
 // At z deviations from the mean, the tail falls by a factor of e in every 1 / z deviations.
-test "where the tail's probability underflows, draws fall away from the limit exponentially" {
+test "where a normal's tail underflows, draws fall away from the limit exponentially" {
   (gap, deviation) = each((1e4, 1.0), (1e20, 1.0), (1e290, 1e100), (1e290, 1e-10))
   scale = deviation * (deviation / gap)
   expect_values_follow(Normal(-gap, deviation), 0.0, infinity, x => -(-x / scale).expm1())
@@ -70,7 +71,7 @@ test "where the tail's probability underflows, draws fall away from the limit ex
   )
 }
 
-test "limits that are too close for the density to change give uniform draws" {
+test "limits that are too close for a normal's density to change give uniform draws" {
   normal = each(Normal(5.0, 3.0), Normal(0.0, 1e290), Normal(-1e290, 1e290))
   width = each(1e-20, 1e-300)
   expect_values_follow(normal, 0.0, width, x => x / width)
@@ -95,7 +96,7 @@ const corners = [
   infinity,
 ]
 
-test "at the corners of the ranges, uniform bits always give a draw, in few words" {
+test "between extreme limits, uniform bits always give a normal draw, in few words" {
   normal = Normal(each(-1e290, 0.0, 1e290), each(1e-290, 1.0, 1e290))
   for at, low in corners {
     for high in corners[at + 1..] {
@@ -106,7 +107,7 @@ test "at the corners of the ranges, uniform bits always give a draw, in few word
   }
 }
 
-test "so they do for parameters and limits from all over their ranges" (seed: u64) {
+test "uniform bits give a normal draw for any parameters and limits" (seed: u64) {
   var rng = random.new(seed)
   for _ in 0..2000 {
     normal = Normal(with_any_sign(edit rng, 1e290), anywhere(edit rng, 1e-290, 1e290))

@@ -1,3 +1,4 @@
+// With uniform bits, a Poisson draw between limits succeeds, and follows the distribution there.
 import distributions { Poisson }
 import random
 import ./fit { count_misfit, misfit_limit }
@@ -19,7 +20,7 @@ test "a party's size is from 1 to 6" {
   expect_shares(Poisson(2.5), 1, 6, 1, [0.2271, 0.2838, 0.2365, 0.1478, 0.0739, 0.0308])
 }
 
-test "a negative low limit cuts off nothing" {
+test "a negative low limit cuts nothing off a Poisson" {
   expect_shares(Poisson(2.5), each(-5, Int.min_value()), 3, 0, [0.1084, 0.2709, 0.3386, 0.2822])
 }
 
@@ -42,7 +43,7 @@ fn expect_counts_follow(
 
 // The model multiplies each mass by mean / count to get the next, so it needs no tail and works
 // where those underflow. The counts that it leaves out are far too rare to be drawn.
-test "draws keep the counts' relative chances, however unlikely the limits are" {
+test "Poisson draws keep the counts' relative chances, however unlikely the limits are" {
   (mean, low, high, first) = each(
     (5e-324, 1, most, 1),
     (0.01, 1, 6, 1),
@@ -71,7 +72,7 @@ test "draws keep the counts' relative chances, however unlikely the limits are" 
   expect_counts_follow(Poisson(mean), low, high, first, step => totals[step + 1] / whole)
 }
 
-test "with a large mean, draws follow the tails between the limits, on either side" {
+test "with a large mean, Poisson draws follow the tails between the limits, on either side" {
   poisson = Poisson(each(2000.5, 1e15))
   (from, to) = each((-0.3, 0.4), (0.0, 40.0), (2.0, 3.0), (20.0, 40.0))
   at = [from, to, -to, -from].map(z => {
@@ -92,7 +93,7 @@ test "with a large mean, draws follow the tails between the limits, on either si
 
 const corners = [Int.min_value(), 0, 1, 10, 10.pow(15), 1 << 53, most - 1, most]
 
-test "at the corners of the ranges, uniform bits always give a draw, in few words" {
+test "between extreme limits, uniform bits always give a Poisson draw, in few words" {
   poisson = Poisson(each(5e-324, 1.0, 9.999, 10.0, 1e15))
   for at, low in corners {
     for high in corners[at + 1..] {
@@ -103,7 +104,7 @@ test "at the corners of the ranges, uniform bits always give a draw, in few word
   }
 }
 
-test "so they do for means and limits from all over their ranges" (seed: u64) {
+test "uniform bits give a Poisson draw for any mean and limits" (seed: u64) {
   var rng = random.new(seed)
   for _ in 0..2000 {
     poisson = Poisson(anywhere(edit rng, 5e-324, 1e15))

@@ -20,7 +20,7 @@ test "an upper quantile takes a probability that can't be subtracted from 1" {
   expect is_close(Exponential(2.0).upper_quantile(1e-30), 34.538776394911, 1e-13)
 }
 
-test "an answer that would round to an end of the support is the nearest number inside" {
+test "a quantile that would round to an end of the support is the nearest number inside" {
   expect Gamma(0.001, 1.0).quantile(0.25) == 5e-324
   expect Gamma(1e-300, 1e290).upper_quantile(1e-200) == 5e-324
   expect Exponential(1e290).quantile(1e-40) == 5e-324
@@ -28,7 +28,7 @@ test "an answer that would round to an end of the support is the nearest number 
   expect Beta(0.001, 0.001).upper_quantile(0.8) == 5e-324
 }
 
-test "an answer that is only very near an end is found" {
+test "a quantile that is only very near an end of the support is found" {
   expect is_close(Beta(0.001, 0.001).upper_quantile(0.75), 9.3173195977e-302, 1e-10)
 }
 
@@ -109,7 +109,7 @@ test "with any parameters, quantiles agree with the tails and are in order" (see
   }
 }
 
-test "and at the corners of the ranges" {
+test "at the corners of the ranges, quantiles agree with the tails and are in order" {
   shapes = [1e-300, 1e-17, 0.1, 1.0, 499.0, 500.0, 1e15]
   (mean, scale) = each((0.0, 1.0), (1e290, 1e-290), (-1e290, 1e290))
   for first in shapes {
