@@ -46,3 +46,26 @@ test "between limits, a stuck source fails after 128 attempts" {
     == 3 * 2 + 127 * 4
   expect words_until_failure(:poisson_between(Poisson(2.5), 1, 6), all_ones) == 5 + 127 * 3
 }
+
+// The state counts the words. The first 128 are all ones, and the rest are 2^63.
+fn stuck_at_first(used: Int) -> (u64, Int) {
+  (if used < 128 { all_ones } else { 1 << 63 }, used + 1)
+}
+
+test "a draw after a failure gets new bits" {
+  poisson = Poisson(5.5)
+  var used = 0
+  expect poisson.draw(edit used, stuck_at_first) fails TooManyRejections {}
+  expect used == 128
+  expect poisson.draw(edit used, stuck_at_first) == 5
+  expect used == 129
+}
+
+test "a bad source whose words are accepted is no error" {
+  rates = Beta(41.0, 961.0)
+  var used = 0
+  for draws in 1..=10 {
+    expect rates.draw(edit used, n => (0, n + 1)).to_fixed(4) == "0.0406"
+    expect used == 4 * draws
+  }
+}

@@ -88,6 +88,13 @@ test "a beta's density at each end is its limit from inside" {
   expect [0.5, 1.0, 2.0].map(shape => Beta(4.0, shape).density(1.0)) == limits
 }
 
+test "a density that is too large is infinite, while the tails stay right" {
+  (gamma, beta) = (Gamma(0.001, 1.0), Beta(0.001, 0.001))
+  expect gamma.density(5e-324) == infinity and beta.density(5e-324) == infinity
+  expect gamma.cumulative(5e-324).is_near(0.47527405742669, 1e-13)
+  expect beta.cumulative(5e-324).is_near(0.23750048582096, 1e-13)
+}
+
 test "a Poisson's mass and tails are defined for every count" {
   poisson = Poisson(each(0.0, 5e-324, 3.0, 12.0, 1e15))
   for count in [Int.min_value(), -1] { expect poisson_at(poisson, count) == before_support }

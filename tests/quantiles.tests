@@ -20,6 +20,12 @@ test "an upper quantile takes a probability that can't be subtracted from 1" {
   expect is_close(Exponential(2.0).upper_quantile(1e-30), 34.538776394911, 1e-13)
 }
 
+test "a quantile is where its probability is reached, and needn't be the nearest number" {
+  normal = Normal(1e20, 1.0)
+  expect normal.quantile(0.6) == 1e20 + 16384.0 and normal.upper_quantile(0.4) == 1e20 + 16384.0
+  expect normal.quantile(0.4) == 1e20 and normal.upper_quantile(0.6) == 1e20
+}
+
 test "a quantile that would round to an end of the support is the nearest number inside" {
   expect Gamma(0.001, 1.0).quantile(0.25) == 5e-324
   expect Gamma(1e-300, 1e290).upper_quantile(1e-200) == 5e-324

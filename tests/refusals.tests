@@ -61,6 +61,10 @@ test "a binomial refuses trials or a probability that isn't finite or in range" 
 test "with both parameters invalid, the first is reported" {
   expect Gamma(-1.0, -2.0) fails problem
     and problem == InvalidParameter { name: "shape", value: -1.0, low: 1e-300, high: 1e15 }
+  expect Normal(infinity, -1.0) fails InvalidParameter { name: "mean", .. }
+  expect Beta(0.0, -1.0) fails InvalidParameter { name: "alpha", .. }
+  expect Binomial(-1, 2.0) fails problem
+    and "{problem}" == "trials must be from 0 to 1000000000000000, but it is -1"
 }
 
 test "a parameter's refusal says what would be accepted" {
