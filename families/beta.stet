@@ -2,8 +2,8 @@ import ../numerics/checked_math { finite_exp, std_math_is_wrong }
 import ../numerics/convergence { did_not_converge }
 import ../numerics/saddle_point { ln_binomial_term }
 import ../numerics/search {
-  Goal, Searchable, find_number, is_past_quantile, is_past_upper_quantile, just_before, number_at,
-  numbers_keep_order, reaches,
+  Goal, Searchable, find_beside_median, find_number, is_past_quantile, is_past_upper_quantile,
+  just_before, number_at, numbers_keep_order, reaches,
 }
 import ../numerics/tails { Tails, beta_tails }
 import ../sampling/bits { TooManyRejections, advance, first_accepted }
@@ -133,6 +133,9 @@ fn Beta.tails(self, x: F64) -> Tails {
   if x.is_nan() { return Tails.from_below(x) }
   if x <= 0.0 { return Tails.from_below(0.0) }
   if x >= 1.0 { return Tails.from_below(1.0) }
+
+  // Equal shapes have exactly half on each side of 0.5. `beta_tails` can be a rounding off, and the
+  // tails would then disagree with the exact median that the quantiles give.
   if @alpha == @beta and x == 0.5 { return Tails.from_below(0.5) }
   beta_tails(@alpha, @beta, x)
 }
@@ -143,18 +146,18 @@ Beta is Searchable {
 
 // The value with probability p at or below it, for a p above 0 and below 1.
 pub fn Beta.quantile(self, p: F64) -> Proportion fails InvalidProbability uses nothing {
-  spec is_middle = @alpha == @beta and p == 0.5
+  spec is_exact_median = @alpha == @beta and p == 0.5
 
   claim succeeds == (0.0 < p < 1.0)
   claim if fails problem { identical(problem.value, p) }
   claim if succeeds { 0.0 < result < 1.0 }
-  claim if is_middle { succeeds and result == 0.5 }
+  claim if is_exact_median { succeeds and result == 0.5 }
   claim if succeeds and result < largest_proportion and @tails(result) returns tails {
     is_past_quantile(tails, p)
   }
 
   claim if succeeds
-      and not is_middle
+      and not is_exact_median
       and result > 5e-324
       and @tails(just_before(result)) returns tails {
     not is_past_quantile(tails, p)
@@ -170,18 +173,18 @@ pub fn Beta.quantile(self, p: F64) -> Proportion fails InvalidProbability uses n
 
 // The value with probability p above it, for a p above 0 and below 1.
 pub fn Beta.upper_quantile(self, p: F64) -> Proportion fails InvalidProbability uses nothing {
-  spec is_middle = @alpha == @beta and p == 0.5
+  spec is_exact_median = @alpha == @beta and p == 0.5
 
   claim succeeds == (0.0 < p < 1.0)
   claim if fails problem { identical(problem.value, p) }
   claim if succeeds { 0.0 < result < 1.0 }
-  claim if is_middle { succeeds and result == 0.5 }
+  claim if is_exact_median { succeeds and result == 0.5 }
   claim if succeeds and result < largest_proportion and @tails(result) returns tails {
     is_past_upper_quantile(tails, p)
   }
 
   claim if succeeds
-      and not is_middle
+      and not is_exact_median
       and result > 5e-324
       and @tails(just_before(result)) returns tails {
     not is_past_upper_quantile(tails, p)
@@ -195,17 +198,11 @@ pub fn Beta.upper_quantile(self, p: F64) -> Proportion fails InvalidProbability 
   @find(Goal.for_upper_quantile(p))
 }
 
-// With equal shapes, the rounded tails can reach 0.5 well before the middle, so a search would miss
-// it. Searching only one side of the middle keeps the other quantiles in order with it.
 fn Beta.find(self, goal: Goal) -> F64 {
-  if @alpha != @beta {
-    return find_number(self, goal, smallest_positive, largest_proportion)
-  }
-
-  match goal {
-    :below(p) if p == 0.5 => 0.5
-    :below(_) => find_number(self, goal, smallest_positive, 0.5)
-    :above(_) => find_number(self, goal, 0.5, largest_proportion)
+  if @alpha == @beta {
+    find_beside_median(self, goal, smallest_positive, 0.5, largest_proportion)
+  } else {
+    find_number(self, goal, smallest_positive, largest_proportion)
   }
 }
 

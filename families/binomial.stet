@@ -1,6 +1,6 @@
 import ../numerics/convergence { did_not_converge }
 import ../numerics/saddle_point { ln_binomial_term }
-import ../numerics/search { Searchable, bisect, bisection_keeps_order, reaches }
+import ../numerics/search { Searchable, bisect, counts_keep_order, reaches }
 import ../numerics/tails { Tails, beta_tails }
 import ../sampling/bits { TooManyRejections, advance, first_accepted }
 import ../sampling/counts { Hat, large_mean, try_inversion, was_accepted }
@@ -194,7 +194,5 @@ pub proof fn quantiles_are_in_order(binomial: Binomial, p: F64, q: F64) {
     x <= y
   }
 
-  bisection_keeps_order(binomial, :below(p), :below(q), 0, binomial.trials)
-  bisection_keeps_order(binomial, :above(q), :above(p), 0, binomial.trials)
-  bisection_keeps_order(binomial, :below(p), :above(p), 0, binomial.trials)
+  counts_keep_order(binomial, p, q, binomial.trials)
 }

@@ -2,8 +2,8 @@ import math { tau }
 import ../numerics/checked_math { std_math_is_wrong }
 import ../numerics/rounding { product_is_bounded, sum_is_ordered }
 import ../numerics/search {
-  Goal, Searchable, find_number, is_past_quantile, is_past_upper_quantile, just_before, number_at,
-  numbers_keep_order, reaches,
+  Goal, Searchable, find_beside_median, is_past_quantile, is_past_upper_quantile, just_before,
+  number_at, numbers_keep_order, reaches,
 }
 import ../numerics/tails { Tails }
 import ../sampling/between { normal_tries, try_normal_curve }
@@ -154,6 +154,9 @@ pub fn Normal.cumulative(self, x: F64) -> F64 { @tails(x).below }
 pub fn Normal.upper_tail(self, x: F64) -> F64 { @tails(x).above }
 
 fn Normal.tails(self, x: F64) -> Tails {
+  // erfc gives this too, but the prover can't follow it, and the quantiles' claims depend on it.
+  if x == @mean { return Tails.from_below(0.5) }
+
   z = @standardize(x)
   on_the_left = Tails.from_below(0.5 * (z.abs() * root_half).erfc())
   if z < 0.0 { on_the_left } else { on_the_left.mirrored() }
@@ -167,18 +170,24 @@ Normal is Searchable {
 
 // The value with probability p at or below it, for a p above 0 and below 1.
 pub fn Normal.quantile(self, p: F64) -> Finite fails InvalidProbability uses nothing {
-  spec first = if p >= 0.5 { @mean } else { F64.min_value() }
-  spec last = if p <= 0.5 { @mean } else { F64.max_value() }
+  spec is_exact_median = p == 0.5
 
   claim succeeds == (0.0 < p < 1.0)
   claim if fails problem { identical(problem.value, p) }
-  claim if succeeds { result.is_finite() and first <= result <= last }
-  claim if p == 0.5 { succeeds and identical(result, @mean) }
-  claim if succeeds and result < last and @tails(result) returns tails {
+  claim if succeeds { result.is_finite() }
+  claim if is_exact_median { succeeds and identical(result, @mean) }
+  claim if succeeds {
+    if p < 0.5 { result <= @mean } else { result >= @mean }
+  }
+
+  claim if succeeds and result < F64.max_value() and @tails(result) returns tails {
     is_past_quantile(tails, p)
   }
 
-  claim if succeeds and result > first and @tails(just_before(result)) returns tails {
+  claim if succeeds
+      and not is_exact_median
+      and result > F64.min_value()
+      and @tails(just_before(result)) returns tails {
     not is_past_quantile(tails, p)
   }
 
@@ -192,18 +201,24 @@ pub fn Normal.quantile(self, p: F64) -> Finite fails InvalidProbability uses not
 
 // The value with probability p above it, for a p above 0 and below 1.
 pub fn Normal.upper_quantile(self, p: F64) -> Finite fails InvalidProbability uses nothing {
-  spec first = if p <= 0.5 { @mean } else { F64.min_value() }
-  spec last = if p >= 0.5 { @mean } else { F64.max_value() }
+  spec is_exact_median = p == 0.5
 
   claim succeeds == (0.0 < p < 1.0)
   claim if fails problem { identical(problem.value, p) }
-  claim if succeeds { result.is_finite() and first <= result <= last }
-  claim if p == 0.5 { succeeds and identical(result, @mean) }
-  claim if succeeds and result < last and @tails(result) returns tails {
+  claim if succeeds { result.is_finite() }
+  claim if is_exact_median { succeeds and identical(result, @mean) }
+  claim if succeeds {
+    if p < 0.5 { result >= @mean } else { result <= @mean }
+  }
+
+  claim if succeeds and result < F64.max_value() and @tails(result) returns tails {
     is_past_upper_quantile(tails, p)
   }
 
-  claim if succeeds and result > first and @tails(just_before(result)) returns tails {
+  claim if succeeds
+      and not is_exact_median
+      and result > F64.min_value()
+      and @tails(just_before(result)) returns tails {
     not is_past_upper_quantile(tails, p)
   }
 
@@ -215,14 +230,8 @@ pub fn Normal.upper_quantile(self, p: F64) -> Finite fails InvalidProbability us
   @find(Goal.for_upper_quantile(p))
 }
 
-// Both tails round to 0.5 at many numbers around the mean, so a search wouldn't find it exactly.
-// Searching only one side of the mean keeps the other quantiles in order with it.
 fn Normal.find(self, goal: Goal) -> F64 {
-  match goal {
-    :below(p) if p == 0.5 => @mean
-    :below(_) => find_number(self, goal, F64.min_value(), @mean)
-    :above(_) => find_number(self, goal, @mean, F64.max_value())
-  }
+  find_beside_median(self, goal, F64.min_value(), @mean, F64.max_value())
 }
 
 // An interval never comes out backwards, however close its probabilities are.

@@ -1,6 +1,6 @@
 import ../numerics/convergence { did_not_converge }
 import ../numerics/saddle_point { ln_poisson_term }
-import ../numerics/search { Searchable, bisect, bisection_keeps_order, reaches }
+import ../numerics/search { Searchable, bisect, counts_keep_order, reaches }
 import ../numerics/tails { Tails, gamma_tails }
 import ../sampling/between { poisson_tries, try_poisson_curve }
 import ../sampling/bits { TooManyRejections, advance, first_accepted }
@@ -208,7 +208,5 @@ pub proof fn quantiles_are_in_order(poisson: Poisson, p: F64, q: F64) {
     x <= y
   }
 
-  bisection_keeps_order(poisson, :below(p), :below(q), 0, last_count)
-  bisection_keeps_order(poisson, :above(q), :above(p), 0, last_count)
-  bisection_keeps_order(poisson, :below(p), :above(p), 0, last_count)
+  counts_keep_order(poisson, p, q, last_count)
 }

@@ -86,3 +86,20 @@ fn halfway(low: Int, high: Int) -> Int { Int((i128(low) + high) >> 1) }
 pub fn find_number<D: Searchable>(distribution: D, goal: Goal, first: F64, last: F64) -> F64 {
   number_at(bisect(distribution, goal, position_of(first), position_of(last)))
 }
+
+// The same, for a distribution whose median is known exactly. Its tails can round to 0.5 at many
+// numbers around the median, so a search would miss it. Searching only one side of the median keeps
+// the other quantiles in order with it. The goal has to name the smaller tail.
+pub inline fn find_beside_median<D: Searchable>(
+  distribution: D,
+  goal: Goal,
+  first: F64,
+  median: F64,
+  last: F64,
+) -> F64 {
+  match goal {
+    :below(p) if p == 0.5 => median
+    :below(_) => find_number(distribution, goal, first, median)
+    :above(_) => find_number(distribution, goal, median, last)
+  }
+}

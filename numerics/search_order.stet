@@ -26,7 +26,7 @@ pub spec fn Goal.comes_before(self, later: Goal) -> Bool {
 }
 
 // This asks nothing of the tails, so it holds however they waver.
-pub proof fn bisection_keeps_order<D: Searchable>(
+proof fn bisection_keeps_order<D: Searchable>(
   distribution: D,
   earlier: Goal,
   later: Goal,
@@ -44,6 +44,20 @@ pub proof fn bisection_keeps_order<D: Searchable>(
     bisection_keeps_order(distribution, earlier, later, low, middle)
     bisection_keeps_order(distribution, earlier, later, middle + 1, high)
   }
+}
+
+// The same for the quantiles of a distribution whose counts are from 0 to last.
+pub proof fn counts_keep_order<D: Searchable>(distribution: D, p: F64, q: F64, last: Int) {
+  require 0.0 < p <= q < 1.0
+  claim bisected(distribution, :below(p), 0, last) <= bisected(distribution, :below(q), 0, last)
+  claim bisected(distribution, :above(q), 0, last) <= bisected(distribution, :above(p), 0, last)
+  claim if p <= 0.5 {
+    bisected(distribution, :below(p), 0, last) <= bisected(distribution, :above(p), 0, last)
+  }
+
+  bisection_keeps_order(distribution, :below(p), :below(q), 0, last)
+  bisection_keeps_order(distribution, :above(q), :above(p), 0, last)
+  bisection_keeps_order(distribution, :below(p), :above(p), 0, last)
 }
 
 // The same for the quantiles of a continuous distribution.
