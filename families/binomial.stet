@@ -3,7 +3,7 @@ import ../numerics/saddle_point { ln_binomial_term }
 import ../numerics/search { Searchable, bisect, counts_keep_order, reaches }
 import ../numerics/tails { Tails, beta_tails }
 import ../sampling/bits { TooManyRejections, advance, first_accepted }
-import ../sampling/counts { Hat, large_mean, try_inversion, was_accepted }
+import ../sampling/counts { Method, try_inversion, was_accepted }
 import ./parameters {
   InvalidParameter, InvalidProbability, check_probability, check_range, max_count,
 }
@@ -14,9 +14,6 @@ const significant_bits = 53
 // The number of successes in independent trials that each have the same probability.
 pub type Binomial { pub readonly trials: Int, pub readonly probability: F64, method: Method }
   claim 0 <= @trials <= 1_000_000_000_000_000
-
-// Both methods count the rarer of successes and failures. Inversion starts from the mass at 0.
-type Method = inversion(F64) | rejection(Hat)
 
 // There are from 0 to 1e15 trials, and the probability is from 0 to 1.
 pub fn Binomial.new(trials: Int, probability: F64) -> Binomial fails InvalidParameter uses nothing {
@@ -36,15 +33,12 @@ pub fn Binomial.new(trials: Int, probability: F64) -> Binomial fails InvalidPara
 
   check_range("trials", F64(trials), 0.0, max_count)
   check_range("probability", probability, 0.0, 1.0)
-  Binomial { trials, probability, method: Method(F64(trials), rarer_chance(probability)) }
+  method = Method.for_binomial(F64(trials), rarer_chance(probability))
+  Binomial { trials, probability, method }
 }
 
+// Both methods count the rarer of successes and failures.
 fn rarer_chance(probability: F64) -> F64 { min(probability, 1.0 - probability) }
-
-fn Method.new(trials: F64, chance: F64) -> Method {
-  if trials * chance >= large_mean { return :rejection(Hat.for_binomial(trials, chance)) }
-  :inversion((trials * (-chance).log1p()).exp())
-}
 
 // Draws a count. `next` returns 64 random bits and the next state, and `state` is left after the
 // last word that was read, even if the draw fails.

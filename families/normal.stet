@@ -64,12 +64,19 @@ pub fn Normal.draw_from(self, bits: fn() -> u64) -> Finite fails TooManyRejectio
     last try_normal returned some(z) and identical(result, @mean + @standard_deviation * z)
   }
 
-  standard = first_accepted(() => try_normal(bits))
+  @mean + @offset_for(first_accepted(() => try_normal(bits)))
+}
+
+// Scales a standard draw into an offset from the mean.
+inline fn Normal.offset_for(self, standard: F64) -> F64 {
+  proved require -14.0 <= standard <= 14.0
+  claim (@mean + result).is_finite()
+
   offset = @standard_deviation * standard
   proof product_is_bounded(@standard_deviation, standard, max_scale, 14.0)
   proof sum_is_ordered(@mean, offset, max_scale, 1e292)
   proof sum_is_ordered(-max_scale, -1e292, @mean, offset)
-  @mean + offset
+  offset
 }
 
 // Draws a number, given that it's from low to high. Either limit may be infinite, and low has to be
@@ -130,11 +137,7 @@ pub fn Normal.draw_between_from(self, low: F64, high: F64, bits: fn() -> u64) ->
 inline fn Normal.try_inside(self, low: F64, high: F64, bits: fn() -> u64) -> F64? {
   claim if result is some(x) { x.is_finite() and low <= x <= high }
 
-  standard = try try_normal(bits)
-  offset = @standard_deviation * standard
-  proof product_is_bounded(@standard_deviation, standard, max_scale, 14.0)
-  proof sum_is_ordered(@mean, offset, max_scale, 1e292)
-  proof sum_is_ordered(-max_scale, -1e292, @mean, offset)
+  offset = @offset_for(try try_normal(bits))
   x = @mean + offset
 
   // The offset is tested too, or a value from outside could round to a limit and pile up there.

@@ -4,7 +4,7 @@ import ../numerics/search { Searchable, bisect, counts_keep_order, reaches }
 import ../numerics/tails { Tails, gamma_tails }
 import ../sampling/between { poisson_tries, try_poisson_curve }
 import ../sampling/bits { TooManyRejections, advance, first_accepted }
-import ../sampling/counts { Hat, large_mean, try_inversion, was_accepted }
+import ../sampling/counts { Method, try_inversion, was_accepted }
 import ./parameters {
   InvalidCountLimits, InvalidParameter, InvalidProbability, check_probability, check_range,
   max_count,
@@ -17,9 +17,6 @@ const last_count = 1 << 53
 // The number of independent events in a period.
 pub type Poisson { pub readonly mean: F64, method: Method }
 
-// Inversion starts from the mass at 0.
-type Method = inversion(F64) | rejection(Hat)
-
 // The mean is from 0 to 1e15.
 pub fn Poisson.new(mean: F64) -> Poisson fails InvalidParameter uses nothing {
   claim succeeds == (0.0 <= mean <= 1e15)
@@ -27,14 +24,7 @@ pub fn Poisson.new(mean: F64) -> Poisson fails InvalidParameter uses nothing {
   claim if fails problem { problem.reports("mean", mean, 0.0, 1e15) }
 
   check_range("mean", mean, 0.0, max_count)
-  Poisson {
-    mean,
-    method: if mean < large_mean {
-      :inversion((-mean).exp())
-    } else {
-      :rejection(Hat.for_poisson(mean))
-    },
-  }
+  Poisson { mean, method: Method.for_poisson(mean) }
 }
 
 // Draws a count. `next` returns 64 random bits and the next state, and `state` is left after the

@@ -6,6 +6,20 @@ import ./bits { uniform }
 // Inversion takes about one step for each unit of the mean, and the hats only fit from here up.
 pub const large_mean = 10.0
 
+// How a distribution's counts are drawn. Inversion starts from the mass at 0.
+pub type Method = inversion(F64) | rejection(Hat)
+
+pub fn Method.for_poisson(mean: F64) -> Method {
+  if mean < large_mean { return :inversion((-mean).exp()) }
+  :rejection(Hat.for_poisson(mean))
+}
+
+// The chance has to be at most 1/2.
+pub fn Method.for_binomial(trials: F64, chance: F64) -> Method {
+  if trials * chance < large_mean { return :inversion((trials * (-chance).log1p()).exp()) }
+  :rejection(Hat.for_binomial(trials, chance))
+}
+
 // With a small mean, the chance of a larger count is below 1e-30, which no uniform number resolves.
 const max_inverted_count = 64
 
