@@ -50,7 +50,7 @@ pub fn Beta.draw<State: Owned>(
   claim if succeeds { 0.0 < result < 1.0 }
   claim if succeeds { last Beta.draw_from returned x and x == result }
   claim advance.calls.size <= 1536  // No source can make it read more words.
-  claim advance called              // Even a certain outcome reads a word.
+  claim advance called              // Every draw reads at least one.
   claim terminates
   claim never panics except [std_math_is_wrong]
 
@@ -103,6 +103,9 @@ pub fn Beta.density(self, x: F64) -> F64 {
 
   if x.is_nan() { return x }
   if x < 0.0 or x > 1.0 { return 0.0 }
+
+  // The logarithms below would give NaN at either end. The limit there goes by 0^(shape - 1), which
+  // `pow` makes infinite, 1 or 0 for a shape that is below, at or above 1.
   if x == 0.0 { return 0.0.pow(@alpha - 1.0) * @beta }
   if x == 1.0 { return 0.0.pow(@beta - 1.0) * @alpha }
 
@@ -130,7 +133,7 @@ pub fn Beta.upper_tail(self, x: F64) -> F64 {
 }
 
 fn Beta.tails(self, x: F64) -> Tails {
-  if x.is_nan() { return Tails.from_below(x) }
+  if x.is_nan() { return Tails.at_nan(x) }
   if x <= 0.0 { return Tails.from_below(0.0) }
   if x >= 1.0 { return Tails.from_below(1.0) }
 

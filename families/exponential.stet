@@ -36,7 +36,7 @@ pub fn Exponential.draw<State: Owned>(
   claim if succeeds { result.is_finite() and result > 0.0 }
   claim if succeeds { last Exponential.draw_from returned x and x == result }
   claim advance.calls.size <= 1536  // No source can make it read more words.
-  claim advance called              // Even a certain outcome reads a word.
+  claim advance called              // Every draw reads at least one.
   claim terminates
   claim never panics except [std_math_is_wrong]
 
@@ -71,7 +71,7 @@ pub fn Exponential.cumulative(self, x: F64) -> F64 { @tails(x).below }
 pub fn Exponential.upper_tail(self, x: F64) -> F64 { @tails(x).above }
 
 fn Exponential.tails(self, x: F64) -> Tails {
-  if x <= 0.0 { Tails.from_below(0.0) } else { Tails.from_ln_below(-@rate * x).mirrored() }
+  if x <= 0.0 { Tails.from_below(0.0) } else { Tails.from_ln_above(-@rate * x) }
 }
 
 Exponential is Searchable {

@@ -48,7 +48,7 @@ pub fn Gamma.draw<State: Owned>(
   claim if succeeds { result.is_finite() and result > 0.0 }
   claim if succeeds { last Gamma.draw_from returned x and x == result }
   claim advance.calls.size <= 1536  // No source can make it read more words.
-  claim advance called              // Even a certain outcome reads a word.
+  claim advance called              // Every draw reads at least one.
   claim terminates
   claim never panics except [std_math_is_wrong]
 
@@ -83,6 +83,9 @@ pub fn Gamma.density(self, x: F64) -> F64 {
 
   if x.is_nan() { return x }
   if x < 0.0 or x == F64.infinity() { return 0.0 }
+
+  // The logarithms below would give NaN at 0. The limit there goes by x^(shape - 1), which `pow`
+  // makes infinite, 1 or 0 for a shape that is below, at or above 1.
   if x == 0.0 { return 0.0.pow(@shape - 1.0) / @scale }
   (ln_poisson_term(@shape, x, @scale) + @shape.ln() - x.ln()).exp()
 }
@@ -104,7 +107,7 @@ pub fn Gamma.upper_tail(self, x: F64) -> F64 {
 }
 
 fn Gamma.tails(self, x: F64) -> Tails {
-  if x.is_nan() { return Tails.from_below(x) }
+  if x.is_nan() { return Tails.at_nan(x) }
   if x <= 0.0 { return Tails.from_below(0.0) }
   if x == F64.infinity() { return Tails.from_below(1.0) }
   gamma_tails(@shape, x, @scale)

@@ -51,7 +51,7 @@ pub fn Normal.draw<State: Owned>(self, edit state: State, next: fn(State) -> (u6
   claim if succeeds { result.is_finite() }
   claim if succeeds { last Normal.draw_from returned x and x == result }
   claim advance.calls.size <= 1536  // No source can make it read more words.
-  claim advance called              // Even a certain outcome reads a word.
+  claim advance called              // Every draw reads at least one.
   claim terminates
   claim never panics except [std_math_is_wrong]
 
@@ -161,8 +161,8 @@ fn Normal.tails(self, x: F64) -> Tails {
   if x == @mean { return Tails.from_below(0.5) }
 
   z = @standardize(x)
-  on_the_left = Tails.from_below(0.5 * (z.abs() * root_half).erfc())
-  if z < 0.0 { on_the_left } else { on_the_left.mirrored() }
+  smaller = 0.5 * (z.abs() * root_half).erfc()
+  if z < 0.0 { Tails.from_below(smaller) } else { Tails.from_above(smaller) }
 }
 
 fn Normal.standardize(self, x: F64) -> F64 { (x - @mean) / @standard_deviation }

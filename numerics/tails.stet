@@ -27,11 +27,20 @@ pub fn Tails.from_below(below: F64) -> Tails {
   Tails { below: if above == 0.5 { 0.5 } else { below }, above }
 }
 
+pub fn Tails.from_above(above: F64) -> Tails { Tails.from_below(above).mirrored() }
+
 pub fn Tails.from_ln_below(ln_below: F64) -> Tails {
   if ln_below < ln_half { return Tails.from_below(ln_below.exp()) }
-  Tails.from_below(-ln_below.expm1()).mirrored()
+  Tails.from_above(-ln_below.expm1())
 }
 
+pub fn Tails.from_ln_above(ln_above: F64) -> Tails { Tails.from_ln_below(ln_above).mirrored() }
+
+// At a point that is NaN, both tails are NaN. The caller's own is passed along, as arithmetic
+// would.
+pub fn Tails.at_nan(nan: F64) -> Tails { Tails.from_below(nan) }
+
+// Swaps the tails, for a distribution that is below its point just when another is above its own.
 pub fn Tails.mirrored(self) -> Tails { Tails { below: @above, above: @below } }
 
 // The tails of a gamma distribution, at a finite x that isn't negative.
@@ -49,15 +58,14 @@ pub fn gamma_tails(shape: F64, x: F64, scale: F64) -> Tails {
     if gap > 1.0 {
       Tails.from_below(term * shape * tail_integral(gap - 1.0, power, s => power * ln_bend(-s)))
     } else {
-      Tails.from_below(term * shape * tail_integral(1.0 - gap, power, s => power * ln_bend(s)))
-        .mirrored()
+      Tails.from_above(term * shape * tail_integral(1.0 - gap, power, s => power * ln_bend(s)))
     }
   } else if gap > -1.0 {
     Tails.from_below(term * gamma_series(shape, x / scale))
   } else {
     // This is Legendre's fraction.
     fraction = continued_fraction(1.0 - gap, n => (n * (shape - n), 2.0 * n + 1.0 - gap))
-    Tails.from_below(term * shape / fraction).mirrored()
+    Tails.from_above(term * shape / fraction)
   }
 }
 
@@ -116,7 +124,7 @@ pub fn beta_tails(a: F64, b: F64, x: F64) -> Tails {
   if is_below_turn {
     Tails.from_below(term * lower_beta_ratio(a, b, x, y, gap))
   } else {
-    Tails.from_below(term * lower_beta_ratio(b, a, y, x, -gap)).mirrored()
+    Tails.from_above(term * lower_beta_ratio(b, a, y, x, -gap))
   }
 }
 
