@@ -10,6 +10,8 @@ import ./families/normal
 import ./families/parameters
 import ./families/poisson
 import ./families/supports
+import ./numerics/search
+import ./sampling/between
 import ./sampling/bits
 
 pub type Normal = normal.Normal
@@ -28,13 +30,13 @@ pub type Proportion = supports.Proportion
 pub type InvalidParameter = parameters.InvalidParameter
 
 // A quantile fails with this if its probability isn't strictly between 0 and 1.
-pub type InvalidProbability = parameters.InvalidProbability
+pub type InvalidProbability = search.InvalidProbability
 
 // A normal draw between limits fails with this if they are NaN, backwards or equal.
-pub type InvalidLimits = parameters.InvalidLimits
+pub type InvalidLimits = between.InvalidLimits
 
 // A Poisson draw between limits fails with this if they hold no count that can happen.
-pub type InvalidCountLimits = parameters.InvalidCountLimits
+pub type InvalidCountLimits = between.InvalidCountLimits
 
 // A draw fails with this if the caller's bits keep being rejected.
 pub type TooManyRejections = bits.TooManyRejections

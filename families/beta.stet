@@ -2,15 +2,13 @@ import ../numerics/checked_math { finite_exp, std_math_is_wrong }
 import ../numerics/convergence { did_not_converge }
 import ../numerics/saddle_point { ln_binomial_term }
 import ../numerics/search {
-  Goal, Searchable, find_beside_median, find_number, is_past_quantile, is_past_upper_quantile,
-  just_before, number_at, numbers_keep_order, reaches,
+  Goal, InvalidProbability, Searchable, check_probability, find_beside_median, find_number,
+  is_past_quantile, is_past_upper_quantile, just_before, number_at, numbers_keep_order, reaches,
 }
 import ../numerics/tails { Tails, beta_tails }
 import ../sampling/bits { TooManyRejections, advance, first_accepted }
 import ../sampling/standard_gamma { StandardGamma }
-import ./parameters {
-  InvalidParameter, InvalidProbability, check_probability, check_range, max_count, min_shape,
-}
+import ./parameters { InvalidParameter, check_range, max_shape, min_shape }
 import ./supports { Proportion, largest_proportion, smallest_positive }
 
 // A distribution of proportions. Its mean is alpha / (alpha + beta).
@@ -35,8 +33,8 @@ pub fn Beta.new(alpha: F64, beta: F64) -> Beta fails InvalidParameter uses nothi
     }
   }
 
-  check_range("alpha", alpha, min_shape, max_count)
-  check_range("beta", beta, min_shape, max_count)
+  check_range("alpha", alpha, min_shape, max_shape)
+  check_range("beta", beta, min_shape, max_shape)
   Beta { alpha, beta, part: StandardGamma(alpha), rest: StandardGamma(beta) }
 }
 

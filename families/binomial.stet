@@ -1,12 +1,12 @@
 import ../numerics/convergence { did_not_converge }
 import ../numerics/saddle_point { ln_binomial_term }
-import ../numerics/search { Searchable, bisect, counts_keep_order, reaches }
+import ../numerics/search {
+  InvalidProbability, Searchable, bisect, check_probability, counts_keep_order, reaches,
+}
 import ../numerics/tails { Tails, beta_tails }
 import ../sampling/bits { TooManyRejections, advance, first_accepted }
 import ../sampling/counts { Method, try_inversion, was_accepted }
-import ./parameters {
-  InvalidParameter, InvalidProbability, check_probability, check_range, max_count,
-}
+import ./parameters { InvalidParameter, check_range, max_trials }
 
 // The precision of an F64.
 const significant_bits = 53
@@ -31,7 +31,7 @@ pub fn Binomial.new(trials: Int, probability: F64) -> Binomial fails InvalidPara
     }
   }
 
-  check_range("trials", F64(trials), 0.0, max_count)
+  check_range("trials", F64(trials), 0.0, max_trials)
   check_range("probability", probability, 0.0, 1.0)
   method = Method.for_binomial(F64(trials), rarer_chance(probability))
   Binomial { trials, probability, method }

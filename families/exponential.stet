@@ -1,15 +1,13 @@
 import ../numerics/checked_math { std_math_is_wrong }
 import ../numerics/rounding { quotient_is_ordered }
 import ../numerics/search {
-  Goal, Searchable, find_number, is_past_quantile, is_past_upper_quantile, just_before, number_at,
-  numbers_keep_order, reaches,
+  Goal, InvalidProbability, Searchable, check_probability, find_number, is_past_quantile,
+  is_past_upper_quantile, just_before, number_at, numbers_keep_order, reaches,
 }
 import ../numerics/tails { Tails }
 import ../sampling/bits { TooManyRejections, advance, first_accepted }
 import ../sampling/ziggurat { try_exponential }
-import ./parameters {
-  InvalidParameter, InvalidProbability, check_probability, check_range, max_scale, min_scale,
-}
+import ./parameters { InvalidParameter, check_range, max_scale, min_scale }
 import ./supports { Positive, smallest_positive }
 
 // The time until the next of a stream of independent events. Its mean is 1 / rate.

@@ -3,16 +3,13 @@ import ../numerics/convergence { did_not_converge }
 import ../numerics/rounding { product_is_bounded, sum_is_ordered }
 import ../numerics/saddle_point { ln_poisson_term }
 import ../numerics/search {
-  Goal, Searchable, find_number, is_past_quantile, is_past_upper_quantile, just_before, number_at,
-  numbers_keep_order, reaches,
+  Goal, InvalidProbability, Searchable, check_probability, find_number, is_past_quantile,
+  is_past_upper_quantile, just_before, number_at, numbers_keep_order, reaches,
 }
 import ../numerics/tails { Tails, gamma_tails }
 import ../sampling/bits { TooManyRejections, advance, first_accepted }
 import ../sampling/standard_gamma { StandardGamma }
-import ./parameters {
-  InvalidParameter, InvalidProbability, check_probability, check_range, max_count, max_scale,
-  min_scale, min_shape,
-}
+import ./parameters { InvalidParameter, check_range, max_scale, max_shape, min_scale, min_shape }
 import ./supports { Positive, smallest_positive }
 
 // A skewed distribution of positive numbers. Its mean is shape * scale.
@@ -33,7 +30,7 @@ pub fn Gamma.new(shape: F64, scale: F64) -> Gamma fails InvalidParameter uses no
     }
   }
 
-  check_range("shape", shape, min_shape, max_count)
+  check_range("shape", shape, min_shape, max_shape)
   check_range("scale", scale, min_scale, max_scale)
   Gamma { shape, scale, standard: StandardGamma(shape) }
 }

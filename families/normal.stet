@@ -2,17 +2,14 @@ import math { tau }
 import ../numerics/checked_math { std_math_is_wrong }
 import ../numerics/rounding { product_is_bounded, sum_is_ordered }
 import ../numerics/search {
-  Goal, Searchable, find_beside_median, is_past_quantile, is_past_upper_quantile, just_before,
-  number_at, numbers_keep_order, reaches,
+  Goal, InvalidProbability, Searchable, check_probability, find_beside_median, is_past_quantile,
+  is_past_upper_quantile, just_before, number_at, numbers_keep_order, reaches,
 }
 import ../numerics/tails { Tails }
-import ../sampling/between { normal_tries, try_normal_curve }
+import ../sampling/between { InvalidLimits, normal_tries, try_normal_curve }
 import ../sampling/bits { TooManyRejections, advance, first_accepted }
 import ../sampling/ziggurat { try_normal }
-import ./parameters {
-  InvalidLimits, InvalidParameter, InvalidProbability, check_probability, check_range, max_scale,
-  min_scale,
-}
+import ./parameters { InvalidParameter, check_range, max_scale, min_scale }
 import ./supports { Finite }
 
 const ln_root_tau = 0.5 * tau.ln()

@@ -1,14 +1,13 @@
 import ../numerics/convergence { did_not_converge }
 import ../numerics/saddle_point { ln_poisson_term }
-import ../numerics/search { Searchable, bisect, counts_keep_order, reaches }
+import ../numerics/search {
+  InvalidProbability, Searchable, bisect, check_probability, counts_keep_order, reaches,
+}
 import ../numerics/tails { Tails, gamma_tails }
-import ../sampling/between { poisson_tries, try_poisson_curve }
+import ../sampling/between { InvalidCountLimits, poisson_tries, try_poisson_curve }
 import ../sampling/bits { TooManyRejections, advance, first_accepted }
 import ../sampling/counts { Method, try_inversion, was_accepted }
-import ./parameters {
-  InvalidCountLimits, InvalidParameter, InvalidProbability, check_probability, check_range,
-  max_count,
-}
+import ./parameters { InvalidParameter, check_range, max_poisson_mean }
 
 // Up to here an F64 holds every count. Even with the largest mean, the chance of reaching it is far
 // below the smallest F64.
@@ -23,7 +22,7 @@ pub fn Poisson.new(mean: F64) -> Poisson fails InvalidParameter uses nothing {
   claim if succeeds { mean.is_finite() and result.mean == mean }
   claim if fails problem { problem.reports("mean", mean, 0.0, 1e15) }
 
-  check_range("mean", mean, 0.0, max_count)
+  check_range("mean", mean, 0.0, max_poisson_mean)
   Poisson { mean, method: Method.for_poisson(mean) }
 }
 

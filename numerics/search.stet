@@ -7,6 +7,19 @@ part search_order
 
 import ./tails { Tails }
 
+// A quantile was asked for with this probability, which isn't strictly between 0 and 1.
+pub data InvalidProbability { value: F64 }
+
+InvalidProbability is Shown {
+  fn text(self) -> Text {
+    "a quantile's probability must be above 0 and below 1, but it is {@value}"
+  }
+}
+
+pub fn check_probability(p: F64) fails InvalidProbability {
+  if not (0.0 < p < 1.0) { fail InvalidProbability { value: p } }
+}
+
 // A distribution whose values have positions, in the same order as the values.
 pub trait Searchable { tails_at(self, position: Int) -> Tails }
 

@@ -7,6 +7,20 @@
 import ../numerics/saddle_point { ln_poisson_term }
 import ./bits { uniform }
 
+// A normal draw was asked for between these limits, which are NaN, backwards or equal.
+pub data InvalidLimits { low: F64, high: F64 }
+
+InvalidLimits is Shown {
+  fn text(self) -> Text { "there is nothing to draw from {@low} to {@high}" }
+}
+
+// A Poisson draw was asked for between these limits, which hold no count that can happen.
+pub data InvalidCountLimits { low: Int, high: Int }
+
+InvalidCountLimits is Shown {
+  fn text(self) -> Text { "there is no count to draw from {@low} to {@high}" }
+}
+
 // The ordinary draws that make up the first attempt. A Poisson gets more, since its curve is
 // slower. Limits that hold 90% of the probability get past them at most about once in 1000 draws.
 pub const normal_tries = 3
