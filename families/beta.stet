@@ -23,7 +23,6 @@ pub type Beta {
 // Both shapes are from 1e-300 to 1e15.
 pub fn Beta.new(alpha: F64, beta: F64) -> Beta fails InvalidParameter uses nothing {
   claim succeeds == (1e-300 <= alpha <= 1e15 and 1e-300 <= beta <= 1e15)
-  claim if succeeds { alpha.is_finite() and beta.is_finite() }
   claim if succeeds { result.alpha == alpha and result.beta == beta }
   claim if fails problem {
     if not (1e-300 <= alpha <= 1e15) {

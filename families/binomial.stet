@@ -18,7 +18,6 @@ pub type Binomial { pub readonly trials: Int, pub readonly probability: F64, met
 // There are from 0 to 1e15 trials, and the probability is from 0 to 1.
 pub fn Binomial.new(trials: Int, probability: F64) -> Binomial fails InvalidParameter uses nothing {
   claim succeeds == (0 <= trials <= 1_000_000_000_000_000 and 0.0 <= probability <= 1.0)
-  claim if succeeds { probability.is_finite() }
   claim if succeeds {
     result.trials == trials and result.probability == probability
   }

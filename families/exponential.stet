@@ -17,7 +17,7 @@ pub type Exponential { pub readonly rate: F64 }
 // The rate is from 1e-290 to 1e290.
 pub fn Exponential.new(rate: F64) -> Exponential fails InvalidParameter uses nothing {
   claim succeeds == (1e-290 <= rate <= 1e290)
-  claim if succeeds { rate.is_finite() and result.rate == rate }
+  claim if succeeds { result.rate == rate }
   claim if fails problem { problem.reports("rate", rate, 1e-290, 1e290) }
 
   check_range("rate", rate, min_scale, max_scale)

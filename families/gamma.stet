@@ -20,7 +20,6 @@ pub type Gamma { pub readonly shape: F64, pub readonly scale: F64, standard: Sta
 // scale is 1 / rate.
 pub fn Gamma.new(shape: F64, scale: F64) -> Gamma fails InvalidParameter uses nothing {
   claim succeeds == (1e-300 <= shape <= 1e15 and 1e-290 <= scale <= 1e290)
-  claim if succeeds { shape.is_finite() and scale.is_finite() }
   claim if succeeds { result.shape == shape and result.scale == scale }
   claim if fails problem {
     if not (1e-300 <= shape <= 1e15) {

@@ -23,7 +23,6 @@ pub type Normal { pub readonly mean: F64, pub readonly standard_deviation: F64 }
 pub fn Normal.new(mean: F64, standard_deviation: F64) -> Normal fails InvalidParameter
     uses nothing {
   claim succeeds == (-1e290 <= mean <= 1e290 and 1e-290 <= standard_deviation <= 1e290)
-  claim if succeeds { mean.is_finite() and standard_deviation.is_finite() }
   claim if succeeds {
     result.mean == mean and result.standard_deviation == standard_deviation
   }

@@ -19,7 +19,7 @@ pub type Poisson { pub readonly mean: F64, method: Method }
 // The mean is from 0 to 1e15.
 pub fn Poisson.new(mean: F64) -> Poisson fails InvalidParameter uses nothing {
   claim succeeds == (0.0 <= mean <= 1e15)
-  claim if succeeds { mean.is_finite() and result.mean == mean }
+  claim if succeeds { result.mean == mean }
   claim if fails problem { problem.reports("mean", mean, 0.0, 1e15) }
 
   check_range("mean", mean, 0.0, max_poisson_mean)
