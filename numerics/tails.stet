@@ -27,18 +27,20 @@ pub fn Tails.from_below(below: F64) -> Tails {
   Tails { below: if above == 0.5 { 0.5 } else { below }, above }
 }
 
-pub fn Tails.from_above(above: F64) -> Tails { Tails.from_below(above).mirrored() }
+pub inline fn Tails.from_above(above: F64) -> Tails { Tails.from_below(above).mirrored() }
 
 pub fn Tails.from_ln_below(ln_below: F64) -> Tails {
   if ln_below < ln_half { return Tails.from_below(ln_below.exp()) }
   Tails.from_above(-ln_below.expm1())
 }
 
-pub fn Tails.from_ln_above(ln_above: F64) -> Tails { Tails.from_ln_below(ln_above).mirrored() }
+pub inline fn Tails.from_ln_above(ln_above: F64) -> Tails {
+  Tails.from_ln_below(ln_above).mirrored()
+}
 
 // At a point that is NaN, both tails are NaN. The caller's own is passed along, as arithmetic
 // would.
-pub fn Tails.at_nan(nan: F64) -> Tails { Tails.from_below(nan) }
+pub inline fn Tails.at_nan(nan: F64) -> Tails { Tails.from_below(nan) }
 
 // Swaps the tails, for a distribution that is below its point just when another is above its own.
 pub fn Tails.mirrored(self) -> Tails { Tails { below: @above, above: @below } }
