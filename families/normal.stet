@@ -153,12 +153,15 @@ pub fn Normal.cumulative(self, x: F64) -> F64 { @tails(x).below }
 pub fn Normal.upper_tail(self, x: F64) -> F64 { @tails(x).above }
 
 fn Normal.tails(self, x: F64) -> Tails {
-  // erfc gives this too, but the prover can't follow it, and the quantiles' claims depend on it.
-  if x == @mean { return Tails.from_below(0.5) }
+  claim if x == @mean { result.below == 0.5 and result.above == 0.5 }
 
   z = @standardize(x)
   smaller = 0.5 * (z.abs() * root_half).erfc()
-  if z < 0.0 { Tails.from_below(smaller) } else { Tails.from_above(smaller) }
+  if z < 0.0 { return Tails.from_below(smaller) }
+
+  // erfc gives this too, but the prover can't follow erfc.
+  if z == 0.0 { return Tails.from_below(0.5) }
+  Tails.from_above(smaller)
 }
 
 fn Normal.standardize(self, x: F64) -> F64 { (x - @mean) / @standard_deviation }
@@ -173,10 +176,9 @@ pub fn Normal.quantile(self, p: F64) -> Finite fails InvalidProbability uses not
 
   claim succeeds == (0.0 < p < 1.0)
   claim if fails problem { identical(problem.value, p) }
-  claim if succeeds { result.is_finite() }
   claim if is_exact_median { succeeds and identical(result, @mean) }
   claim if succeeds {
-    if p < 0.5 { result <= @mean } else { result >= @mean }
+    result.is_finite() and if p < 0.5 { result <= @mean } else { result >= @mean }
   }
 
   claim if succeeds and result < F64.max_value() and @tails(result) returns tails {
@@ -204,10 +206,9 @@ pub fn Normal.upper_quantile(self, p: F64) -> Finite fails InvalidProbability us
 
   claim succeeds == (0.0 < p < 1.0)
   claim if fails problem { identical(problem.value, p) }
-  claim if succeeds { result.is_finite() }
   claim if is_exact_median { succeeds and identical(result, @mean) }
   claim if succeeds {
-    if p < 0.5 { result >= @mean } else { result <= @mean }
+    result.is_finite() and if p < 0.5 { result >= @mean } else { result <= @mean }
   }
 
   claim if succeeds and result < F64.max_value() and @tails(result) returns tails {
@@ -237,7 +238,11 @@ fn Normal.find(self, goal: Goal) -> F64 {
 pub proof fn quantiles_are_in_order(normal: Normal, p: F64, q: F64) {
   require 0.0 < p <= q < 1.0
   claim if normal.quantile(p) returns x and normal.quantile(q) returns y { x <= y }
-  claim if normal.upper_quantile(p) returns x and normal.upper_quantile(q) returns y { x >= y }
+  claim if normal.upper_quantile(p) returns x and normal.upper_quantile(q) returns y { x >= y } by {
+    cases p < 0.5
+    cases q < 0.5
+  }
+
   claim if p <= 0.5 and normal.quantile(p) returns x and normal.upper_quantile(p) returns y {
     x <= y
   }
