@@ -15,7 +15,7 @@ fn main() {
   arrivals = Poisson(mean: 12.0)
   Console.print("{arrivals.draw(edit state, split_mix)} customers came this hour")
   Console.print("At most 15 come with probability {arrivals.cumulative(15).to_fixed(3)}")
-  Console.print("Staff for {arrivals.quantile(0.95)} to cover 95% of hours")  // 18
+  Console.print("Staff for {arrivals.quantile(0.95)} to cover 95% of hours")
 
   // A service time is normal, but can't be negative.
   service = Normal(mean: 5.0, standard_deviation: 3.0)
@@ -25,5 +25,5 @@ fn main() {
   conversion = Beta(alpha: 41.0, beta: 961.0)
   Console.print("A plausible rate is {conversion.draw(edit state, split_mix).to_fixed(3)}")
   (low, high) = (conversion.quantile(0.025), conversion.upper_quantile(0.025))
-  Console.print("The 95% interval is {low.to_fixed(3)} to {high.to_fixed(3)}")  // 0.030 to 0.054
+  Console.print("The 95% interval is {low.to_fixed(3)} to {high.to_fixed(3)}")
 }

@@ -1,5 +1,5 @@
 import system { FakeLog, FakeStdout }
-import ../tests/readme { is_in_readme }
+import ../tests/readme { is_in_readme, readme }
 
 const source: [u8] = embed "first_example.stet"
 
@@ -20,4 +20,8 @@ test "the first example prints its six lines" {
   expect stdout.out.utf8_lossy() == output
 }
 
-test "README.md shows the first example as it is here" { expect is_in_readme(source) }
+test "README.md shows the first example and its output as they are here" {
+  expect is_in_readme(source)
+  is_output_shown = readme.contains("```text\n{output}```")
+  expect is_output_shown
+}
