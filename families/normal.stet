@@ -70,8 +70,8 @@ inline fn Normal.offset_for(self, standard: F64) -> F64 {
 
   offset = @standard_deviation * standard
   proof product_is_bounded(@standard_deviation, standard, max_scale, 14.0)
-  proof sum_is_ordered(@mean, offset, max_scale, 1e292)
-  proof sum_is_ordered(-max_scale, -1e292, @mean, offset)
+  proof sum_is_ordered(@mean, offset, max_scale, 1e292)    // The sum is bounded above.
+  proof sum_is_ordered(-max_scale, -1e292, @mean, offset)  // It's bounded below too.
   offset
 }
 
