@@ -150,7 +150,8 @@ shape of 0.001, about half of the draws are 5e-324.
 ### Draws between limits
 Both limits are included, and the values between them keep their chances relative to one another.
 That holds however narrow the limits are, or however far out in a tail. The value needn't be the one
-that `draw` gives from the same bits.
+that `draw` gives from the same bits. The first attempt is a few ordinary draws. Each later one is an
+ordinary draw, and then a candidate from a curve that is fitted between the limits.
 
 - A normal's limits are F64s, and either may be infinite, for no limit on that side. It fails with
   `InvalidLimits` if one is NaN or if `low >= high`. That includes equal infinities, and -0 to 0.
@@ -203,6 +204,8 @@ the median of 11 fair coins is 5.
 | For a beta with equal shapes, however tiny, both quantiles of 0.5 and both tails at 0.5 are 0.5. | It's proved. |
 | For a binomial with probability 0.5 and an odd number of trials, both tails are 0.5 at the count (trials - 1) / 2. | The tails are proved, and the quantiles are tested. |
 | Both of a binomial's tails are exact at every count if its probability is a whole multiple of 1/2^b, for a whole b with b × trials at most 53. That covers a fair coin up to 53 trials, quarters up to 26, and eighths up to 17. | It's tested against a count of the outcomes, in every case from 3 to 53 trials, and a sample of the rest. |
+
+A binomial's masses still round, so they needn't add up to exactly those tails.
 
 ## Speed
 These times are from one x86-64 core, with SplitMix64.
