@@ -26,7 +26,7 @@ pub spec fn Goal.comes_before(self, later: Goal) -> Bool {
 }
 
 // This asks nothing of the tails, so it holds however they waver.
-proof fn bisection_keeps_order<D: Searchable>(
+pub proof fn bisection_keeps_order<D: Searchable>(
   distribution: D,
   earlier: Goal,
   later: Goal,
