@@ -10,14 +10,14 @@ pub const large_mean = 10.0
 pub type Method = inversion(F64) | rejection(Hat)
 
 pub fn Method.for_poisson(mean: F64) -> Method {
-  if mean < large_mean { return :inversion((-mean).exp()) }
-  :rejection(Hat.for_poisson(mean))
+  if mean >= large_mean { return :rejection(Hat.for_poisson(mean)) }
+  :inversion((-mean).exp())
 }
 
 // The chance has to be at most 1/2.
 pub fn Method.for_binomial(trials: F64, chance: F64) -> Method {
-  if trials * chance < large_mean { return :inversion((trials * (-chance).log1p()).exp()) }
-  :rejection(Hat.for_binomial(trials, chance))
+  if trials * chance >= large_mean { return :rejection(Hat.for_binomial(trials, chance)) }
+  :inversion((trials * (-chance).log1p()).exp())
 }
 
 // With a small mean, the chance of a larger count is below 1e-30, which no uniform number resolves.
